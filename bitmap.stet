@@ -2,7 +2,7 @@
 // set. That count is what turns a position into an index in a packed list.
 
 // Each block covers 64 positions, and knows how many bits are set in the blocks before it.
-type Block { bits: u64, set_before: Size }
+data Block { bits: u64, set_before: Size }
 
 // There's always a block for the position `size`, so `rank(size)` and `push` need no special case.
 pub type Bitmap { blocks: List<Block>, pub readonly size: Size }
@@ -12,6 +12,8 @@ pub type Bitmap { blocks: List<Block>, pub readonly size: Size }
     @blocks[at].set_before == @blocks[at - 1].set_before + @blocks[at - 1].bits.count_ones()
   }
   claim @blocks[@size / 64].bits >> (@size % 64) == 0
+
+Bitmap is Equal
 
 pub fn Bitmap.new() -> Bitmap {
   claim result.size == 0
@@ -88,7 +90,7 @@ proof fn count_steps(bits: u64, at: Int) {
 }
 
 // The rank starts at 0, and goes up by one at each set bit.
-pub proof fn rank_steps(bitmap: Bitmap, at: Int) {
+proof fn rank_steps(bitmap: Bitmap, at: Int) {
   require 0 <= at < bitmap.size
 
   claim bitmap.rank(0) == 0
@@ -98,7 +100,7 @@ pub proof fn rank_steps(bitmap: Bitmap, at: Int) {
   cases at % 64 == 63
 }
 
-pub proof fn rank_grows(bitmap: Bitmap, from: Int, to: Int) {
+proof fn rank_grows(bitmap: Bitmap, from: Int, to: Int) {
   require 0 <= from <= to <= bitmap.size
   decreases to
 
@@ -108,4 +110,22 @@ pub proof fn rank_grows(bitmap: Bitmap, from: Int, to: Int) {
     rank_grows(bitmap, from, to - 1)
     rank_steps(bitmap, to - 1)
   }
+}
+
+// A set bit's rank is an index among the set bits, and what's left of a clear bit's position is an
+// index among the clear ones.
+pub proof fn rank_is_an_index(bitmap: Bitmap, at: Int) {
+  require 0 <= at < bitmap.size
+
+  spec total = bitmap.rank(bitmap.size)
+  claim 0 <= bitmap.rank(at) <= at
+  claim if bitmap.has(at) {
+    bitmap.rank(at) < total
+  } else {
+    at - bitmap.rank(at) < bitmap.size - total
+  }
+
+  rank_steps(bitmap, at)
+  rank_grows(bitmap, 0, at)
+  rank_grows(bitmap, at + 1, bitmap.size)
 }

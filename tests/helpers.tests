@@ -1,0 +1,38 @@
+// What the tests share: a set of reasons, and a way to get vectors that span several blocks.
+import gapvec { GapVec, Reason, Slot }
+
+// There's a tie in priority, and being fillable doesn't follow from priority.
+pub table Why | level: Int | fillable: Bool {
+  skipped     | -1         | true
+  refused     | 2          | false
+  dropped     | 2          | true
+  broken      | 7          | false
+}
+
+pub Why is Reason {
+  fn priority(self) -> Int { @level }
+  fn is_fillable(self) -> Bool { @fillable }
+}
+
+pub type Cell = Slot<u8, Why>
+pub type Column = GapVec<u8, Why>
+
+// Sizes that reach into the bitmap's fourth block.
+pub type Length = Int where 0 <= it <= 200
+
+// Repeats a pattern to the given size, since generated lists are usually short.
+pub fn stretched<T: Copy>(pattern: [T], size: Length, filler: T) -> List<T> {
+  List.filled_by(size, at => if pattern.is_empty() { filler } else { pattern[at % pattern.size] })
+}
+
+pub fn cells(pattern: [Cell], size: Length) -> List<Cell> {
+  stretched(pattern, size, :absent(:skipped))
+}
+
+pub fn values_of(slots: [Cell]) -> List<u8> {
+  slots.filter_map(slot => if slot is :present(value) { value } else { none })
+}
+
+pub fn reasons_of(slots: [Cell]) -> List<Why> {
+  slots.filter_map(slot => if slot is :absent(reason) { reason } else { none })
+}
