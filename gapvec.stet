@@ -3,6 +3,8 @@
 
 pub module
 
+part parts/combine
+
 import ./bitmap { Bitmap }
 
 // The user's own type for why a position has no value.

@@ -36,3 +36,9 @@ pub fn values_of(slots: [Cell]) -> List<u8> {
 pub fn reasons_of(slots: [Cell]) -> List<Why> {
   slots.filter_map(slot => if slot is :absent(reason) { reason } else { none })
 }
+
+// The model of absences meeting: the first of the reasons that have the highest priority.
+pub fn strongest<T>(slots: [Slot<T, Why>]) -> Why {
+  reasons = slots.filter_map(slot => if slot is :absent(reason) { reason } else { none })
+  reasons.sorted_by(reason => -reason.level)[0]
+}
