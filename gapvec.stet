@@ -3,7 +3,7 @@
 
 pub module
 
-part parts/combine
+part parts/combine, parts/masks
 
 import ./bitmap { Bitmap }
 
