@@ -3,7 +3,7 @@
 
 pub module
 
-part parts/combine, parts/masks
+part parts/combine, parts/masks, parts/first_present
 
 import ./bitmap { Bitmap }
 
