@@ -3,7 +3,7 @@
 
 pub module
 
-part parts/combine, parts/masks, parts/first_present
+part parts/combine, parts/masks, parts/first_present, parts/fill
 
 import ./bitmap { Bitmap }
 

@@ -1,6 +1,6 @@
 // This file is only here for its proofs, and the package's users can't import it. A generic
 // function's claims are proved for the types and closures that it's given, so it's given some here.
-import ./gapvec { GapVec, Reason, surviving_reason }
+import ./gapvec { GapVec, Reason, follows_fill_rule, is_gap, surviving_reason }
 
 // A reason that can have any priority, and may be fillable or not.
 pub data AnyReason { id: Int, level: Int, fillable: Bool }
@@ -23,4 +23,59 @@ pub proof fn no_order_hides_a_reason(a: AnyReason, b: AnyReason, c: AnyReason) {
   claim surviving_reason(a, b).level == max(a.level, b.level)
   claim if a.level != b.level { surviving_reason(a, b) == surviving_reason(b, a) }
   claim surviving_reason(surviving_reason(a, b), c) == surviving_reason(a, surviving_reason(b, c))
+}
+
+// Filling never hides an absence that wasn't fillable, and never makes up a value or uses a stale
+// one: what it puts in was really there, at most `max_gap` positions earlier.
+pub fn filling_invents_nothing(column: Column, max_gap: Size, position: Int) -> Column {
+  require 0 <= position < column.size
+
+  spec before = column.contents()
+  claim result.size == column.size
+  claim if result.contents()[position] != before[position] {
+    before[position] is :absent(reason)
+      and reason.fillable
+      and result.contents()[position] is :present(_)
+      and any source in 0..position {
+        position - source <= max_gap and before[source] == result.contents()[position]
+      }
+  }
+
+  filled = column.fill_forward(max_gap)
+  spec start = run_start(column, position)
+  spec end = run_end(column, position)
+  prove if before[position] is :absent(_) { is_gap(before, start, end) }
+  prove if before[position] is :absent(_) {
+    follows_fill_rule(before, filled.contents(), start, end, max_gap)
+  }
+
+  filled
+}
+
+// Where the run of absences that ends just before this position starts.
+spec fn run_start(column: Column, position: Int) -> Int {
+  require 0 <= position <= column.size
+  claim 0 <= result <= position and (result == 0 or column.contents()[result - 1] is :present(_))
+  claim every at in result..position { column.contents()[at] is :absent(_) }
+
+  if position == 0 or column.contents()[position - 1] is :present(_) {
+    position
+  } else {
+    run_start(column, position - 1)
+  }
+}
+
+// Where the run of absences that starts at this position ends.
+spec fn run_end(column: Column, position: Int) -> Int {
+  require 0 <= position <= column.size
+  decreases column.size - position
+  claim position <= result <= column.size
+  claim result == column.size or column.contents()[result] is :present(_)
+  claim every at in position..result { column.contents()[at] is :absent(_) }
+
+  if position == column.size or column.contents()[position] is :present(_) {
+    position
+  } else {
+    run_end(column, position + 1)
+  }
 }

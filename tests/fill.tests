@@ -1,0 +1,60 @@
+import gapvec { GapVec }
+import ./helpers { Cell, Column, Length, Why, cells }
+
+// A digit is a value, "." is a fillable absence and "x" is one that isn't.
+fn drawn(picture: Str) -> Column {
+  Column.of(picture.bytes.map(byte => match byte {
+    '.' => Cell.absent(:skipped)
+    'x' => Cell.absent(:broken)
+    else => Cell.present(byte - '0')
+  }))
+}
+
+test "a gap is filled only if all of it fits" {
+  expect drawn("1.2..3...4").fill_forward(2) == drawn("112223...4")
+  expect drawn("1.2").fill_forward(0) == drawn("1.2")
+  expect drawn("1...2").fill_forward(1 << 56) == drawn("11112")
+}
+
+test "one reason that isn't fillable keeps its whole gap open" {
+  expect drawn("1x..2.x.3..x4...").fill_forward(9) == drawn("1x..2.x.3..x4444")
+}
+
+test "a gap at the start has nothing to carry, and one at the end is like any other" {
+  expect drawn("..1..").fill_forward(2) == drawn("..111")
+  expect drawn("1...").fill_forward(2) == drawn("1...")
+  expect drawn("..").fill_forward(2) == drawn("..")
+  expect drawn("").fill_forward(2) == drawn("")
+}
+
+test "a gap that spans blocks is measured as one" {
+  column = drawn("7" + ".".repeat(150) + "8")
+  expect column.fill_forward(149) == column
+  expect column.fill_forward(150) == drawn("7".repeat(151) + "8")
+}
+
+test "values that own memory are carried too" {
+  states = GapVec<Text, Why>.of_optionals(["open", none, "shut"], :dropped)
+  expect states.fill_forward(1).values == ["open", "open", "shut"]
+}
+
+// The model looks outward from each position by itself.
+fn filled_at(slots: [Cell], at: Int, max_gap: Int) -> Cell {
+  if slots[at] is :present(_) { return slots[at] }
+  source = slots[..at].find_last_where(slot => slot is :present(_)) else return slots[at]
+  end = at + (slots[at..].find_where(slot => slot is :present(_)) else (slots.size - at))
+  gap = slots[source + 1..end]
+  may_fill = gap.size <= max_gap and gap.all(slot => slot is :absent(:skipped | :dropped))
+  if may_fill { slots[source] } else { slots[at] }
+}
+
+test "filling agrees with the model, and a second fill changes nothing" (
+  pattern: List<Cell>,
+  size: Length,
+  max_gap: u8,
+) {
+  slots = cells(pattern, size)
+  filled = Column.of(slots).fill_forward(max_gap)
+  expect filled.slots() == List.filled_by(size, at => filled_at(slots, at, max_gap))
+  expect filled.fill_forward(max_gap) == filled
+}
