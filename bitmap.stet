@@ -90,7 +90,7 @@ proof fn count_steps(bits: u64, at: Int) {
 }
 
 // The rank starts at 0, and goes up by one at each set bit.
-proof fn rank_steps(bitmap: Bitmap, at: Int) {
+pub proof fn rank_steps(bitmap: Bitmap, at: Int) {
   require 0 <= at < bitmap.size
 
   claim bitmap.rank(0) == 0

@@ -3,7 +3,7 @@
 
 pub module
 
-part parts/combine, parts/masks, parts/first_present, parts/fill
+part parts/combine, parts/masks, parts/first_present, parts/fill, parts/reduce
 
 import ./bitmap { Bitmap }
 

@@ -1,6 +1,6 @@
 // This file is only here for its proofs, and the package's users can't import it. A generic
 // function's claims are proved for the types and closures that it's given, so it's given some here.
-import ./gapvec { GapVec, Reason, follows_fill_rule, is_gap, surviving_reason }
+import ./gapvec { GapVec, Reason, Reduced, follows_fill_rule, is_gap, surviving_reason }
 
 // A reason that can have any priority, and may be fillable or not.
 pub data AnyReason { id: Int, level: Int, fillable: Bool }
@@ -79,3 +79,9 @@ spec fn run_end(column: Column, position: Int) -> Int {
     run_end(column, position + 1)
   }
 }
+
+pub fn count_of_values(column: Column) -> Reduced<Int, AnyReason> {
+  column.fold(0, (n, _) => n + 1)
+}
+
+pub fn total(column: Column) -> Reduced<i128, AnyReason> { column.sum(i128) }

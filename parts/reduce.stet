@@ -1,0 +1,116 @@
+// Reductions, which work on the present values and report what they left out.
+part of gapvec
+
+pub data Reduced<Answer, R: Reason> {
+  answer: Answer,
+
+  // How many values the answer is based on.
+  used: Size,
+
+  // How many positions were absent for each reason that occurs, in order of first occurrence.
+  left_out: Map<R, Int>,
+}
+
+pub fn Reduced.left_out_total(self) -> Int { @left_out.values().sum() }
+
+// Calls `step` once with each present value, in order, and with the answer so far.
+pub fn GapVec.fold<T, R, Answer, E>(
+  self,
+  take initial: Answer,
+  step: fn(take Answer, T) -> Answer fails E,
+) -> Reduced<Answer, R> fails E {
+  claim if succeeds { accounts_for(result, self) }
+
+  var answer = initial
+  for value in @values { answer = step(answer, value) }
+  @with_counts(answer)
+}
+
+// Adds up `term` of each value, as in `sum(Int)` or `sum(order => order.price)`. The total has the
+// term's type, and like any `+`, it panics if it overflows that. The sum of no values is 0.
+pub fn GapVec.sum<T, R, N: Addable, E>(self, term: fn(T) -> N fails E) -> Reduced<N, R> fails E {
+  claim if succeeds { accounts_for(result, self) }
+
+  @with_counts(@values.sum(term))
+}
+
+// The answer is none if no value is present, as it is for `max` and `mean`.
+pub fn GapVec.min<T: Ordered + Copy, R>(self) -> Reduced<T?, R> {
+  claim accounts_for(result, self)
+
+  @with_counts(@values.min())
+}
+
+pub fn GapVec.max<T: Ordered + Copy, R>(self) -> Reduced<T?, R> {
+  claim accounts_for(result, self)
+
+  @with_counts(@values.max())
+}
+
+pub fn GapVec.mean<T: Number, R>(self) -> Reduced<F64?, R> {
+  claim accounts_for(result, self)
+
+  @with_counts(mean_of(@values))
+}
+
+fn mean_of<T: Number>(values: [T]) -> F64? {
+  if values.is_empty() { return none }
+  count = F64(values.size)
+  total = values.sum(value => F64(value))
+  if total.is_finite() { return total / count }
+
+  // The total of huge floats can overflow where their mean doesn't. A power of two scales exactly.
+  scale = F64(1 << 56)
+  values.sum(value => F64(value) / scale) / count * scale
+}
+
+fn GapVec.with_counts<T, R, Answer>(self, take answer: Answer) -> Reduced<Answer, R> {
+  claim accounts_for(result, self)
+
+  var left_out = Map<R, Int>()
+  for done, reason in @reasons {
+    invariant left_out.values().sum() == done
+    invariant every other: R {
+      (left_out.get(other) else 0) == @reasons[..done].count(each => each == other)
+    }
+
+    left_out.increment(reason)
+  }
+
+  proof packing_keeps_counts(self, @size)
+  Reduced { answer, used: @values.size, left_out }
+}
+
+// Each position is counted once: as used if it's present, and otherwise under its own reason.
+pub spec fn accounts_for<Answer, T: Owned, R: Reason>(
+  reduced: Reduced<Answer, R>,
+  vector: GapVec<T, R>,
+) -> Bool {
+  reduced.used == vector.contents().count(slot => slot is :present(_))
+    and reduced.used + reduced.left_out.values().sum() == vector.size
+    and every reason: R {
+      (reduced.left_out.get(reason) else 0)
+        == vector.contents().count(slot => slot is :absent(found) and found == reason)
+    }
+}
+
+// Counting in the packed lists gives the same as counting the positions before `end`.
+proof fn packing_keeps_counts<T: Owned, R: Reason>(vector: GapVec<T, R>, end: Int) {
+  require 0 <= end <= vector.size
+  decreases end
+
+  spec rank = vector.presence.rank(end)
+  claim 0 <= end - rank <= vector.reasons.size
+  claim vector.contents()[..end].count(slot => slot is :present(_)) == rank
+  claim every reason: R {
+    vector.contents()[..end].count(slot => slot is :absent(found) and found == reason)
+      == vector.reasons[..end - rank].count(each => each == reason)
+  }
+
+  if end > 0 {
+    packing_keeps_counts(vector, end - 1)
+    bitmap.rank_steps(vector.presence, end - 1)
+    bitmap.rank_is_an_index(vector.presence, end - 1)
+    prove identical(vector.contents()[end - 1], vector.unpacked(end - 1))
+  }
+}

@@ -1,0 +1,73 @@
+import gapvec { GapVec, Reduced }
+import ./helpers { Cell, Column, Length, Why, cells, reasons_of, values_of }
+
+fn expect_counts<Answer>(reduced: Reduced<Answer, Why>, slots: [Cell]) {
+  reasons = reasons_of(slots)
+  expect reduced.used == values_of(slots).size
+  expect reduced.left_out_total() == reasons.size
+  expect reduced.left_out.keys() == Set.of(reasons).keys()
+  for reason, count in reduced.left_out { expect count == reasons.count(each => each == reason) }
+}
+
+test "a reduction says what it left out, and why" {
+  column =
+    Column.of([:absent(:broken), :present(200), :absent(:skipped), :present(101), :absent(:broken)])
+  left_out = Map.of_pairs([(Why.broken, 2), (Why.skipped, 1)])
+  expect column.sum(Int) == Reduced { answer: 301, used: 2, left_out }
+  expect column.mean().answer == 150.5
+}
+
+test "reductions agree with a plain list" (pattern: List<Cell>, size: Length) {
+  slots = cells(pattern, size)
+  values = values_of(slots)
+  column = Column.of(slots)
+
+  seen = column.fold(List<u8>(), (so_far, value) => so_far + [value])
+  expect seen.answer == values
+  expect column.sum(Int).answer == values.sum(Int)
+  expect column.min().answer == values.sorted().first()
+  expect column.max().answer == values.sorted().last()
+  if not values.is_empty() {
+    expect column.mean().answer == F64(values.sum(Int)) / F64(values.size)
+  }
+
+  expect_counts(seen, slots)
+  expect_counts(column.sum(Int), slots)
+  expect_counts(column.min(), slots)
+  expect_counts(column.max(), slots)
+  expect_counts(column.mean(), slots)
+}
+
+test "with no values there's no least, greatest or mean" {
+  column = each(Column.new(), Column.of([:absent(:refused)]))
+  expect column.min().answer is none and column.max().answer is none
+  expect column.mean().answer is none
+  expect column.sum(Int).answer == 0 and column.sum(Int).used == 0
+}
+
+test "the mean of huge numbers doesn't overflow" {
+  expect GapVec<F64, Why>.of_values([F64.max_value(), F64.max_value()]).mean().answer
+    == F64.max_value()
+  expect GapVec<F64, Why>.of_values([1.0e308, 1.0e308, -1.0e308, -1.0e308]).mean().answer == 0.0
+  expect GapVec<Int, Why>.of_values([1 << 62, 1 << 62]).mean().answer == F64(1 << 62)
+}
+
+test "a NaN is a value, and is never left out" {
+  var values: List<F64> = [1.0, 2.0]
+  values.insert(each(0..=2), 0.0 / 0.0)
+  column = GapVec<F64, Why>.of_values(values)
+  expect column.mean().used == 3
+  for answer in [column.mean().answer, column.min().answer, column.max().answer] {
+    expect answer is some(number) and number.is_nan()
+  }
+}
+
+data TooLarge {}
+
+test "a failure of the user's function ends the reduction" {
+  column = Column.of_values([200, 100])
+  expect column.fold(
+    u8(0),
+    (total, value) => total.checked_add(value) else fail TooLarge {},
+  ) fails TooLarge {}
+}
