@@ -51,6 +51,35 @@ pub fn Bitmap.push(edit self, bit: Bool) {
   }
 }
 
+// Takes time in proportion to the number of blocks after the position.
+pub fn Bitmap.flip(edit self, at: Int) {
+  require 0 <= at < @size
+
+  spec change = if (old self).has(at) { -1 } else { 1 }
+  claim @size == old @size
+  claim every other in 0..@size { @has(other) == ((old self).has(other) != (other == at)) }
+  claim every other in 0..=@size {
+    @rank(other) == (old self).rank(other) + if other > at { change } else { 0 }
+  }
+
+  step = if @has(at) { -1 } else { 1 }
+  proof flip_changes_counts(@blocks[at / 64].bits, at % 64)
+  @blocks[at / 64].bits = with_flipped_bit(@blocks[at / 64].bits, at % 64)
+  spec flipped = @blocks
+  for later in at / 64 + 1..@blocks.size {
+    invariant @blocks.size == flipped.size
+    invariant every index, block in @blocks {
+      block.bits == flipped[index].bits
+        and block.set_before
+          == flipped[index].set_before + if at / 64 < index < later { step } else { 0 }
+    }
+
+    @blocks[later].set_before += step
+  }
+
+  prove flipped[@size / 64].bits >> (@size % 64) == 0 by { cases at / 64 == @size / 64 }
+}
+
 fn is_set(bits: u64, at: Int) -> Bool {
   require 0 <= at < 64
 
@@ -81,6 +110,52 @@ fn with_top_bit(bits: u64, at: Int, bit: Bool) -> u64 {
   bits | (u64(bit) << at)
 }
 
+fn with_flipped_bit(bits: u64, at: Int) -> u64 {
+  require 0 <= at < 64
+
+  bits ^ (u64(1) << at)
+}
+
+proof fn flip_changes_count(bits: u64, at: Int) {
+  require 0 <= at < 64
+
+  claim with_flipped_bit(bits, at).count_ones()
+    == bits.count_ones() + if is_set(bits, at) { -1 } else { 1 }
+}
+
+proof fn flip_changes_count_below(bits: u64, at: Int, other: Int) {
+  require 0 <= at < 64, 0 <= other < 64
+
+  spec change = if other <= at { 0 } else if is_set(bits, at) { -1 } else { 1 }
+  claim set_below(with_flipped_bit(bits, at), other) == set_below(bits, other) + change
+
+  low = bits_below(bits, other)
+  prove bits_below(with_flipped_bit(bits, at), other)
+    == if other > at { with_flipped_bit(low, at) } else { low }
+  prove other <= at or is_set(low, at) == is_set(bits, at)
+  flip_changes_count(low, at)
+}
+
+proof fn flip_changes_counts(bits: u64, at: Int) {
+  require 0 <= at < 64
+
+  spec flipped = with_flipped_bit(bits, at)
+  spec change = if is_set(bits, at) { -1 } else { 1 }
+  claim flipped.count_ones() == bits.count_ones() + change
+  claim every other in 0..64 {
+    is_set(flipped, other) == (is_set(bits, other) != (other == at))
+  }
+
+  claim every other in at + 1..64 { flipped >> other == bits >> other }
+  claim every other in 0..64 {
+    set_below(flipped, other) == set_below(bits, other) + if other > at { change } else { 0 }
+  } by {
+    flip_changes_count_below(bits, at, other)
+  }
+
+  flip_changes_count(bits, at)
+}
+
 proof fn count_steps(bits: u64, at: Int) {
   require 0 <= at < 64
 
@@ -100,7 +175,7 @@ pub proof fn rank_steps(bitmap: Bitmap, at: Int) {
   cases at % 64 == 63
 }
 
-proof fn rank_grows(bitmap: Bitmap, from: Int, to: Int) {
+pub proof fn rank_grows(bitmap: Bitmap, from: Int, to: Int) {
   require 0 <= from <= to <= bitmap.size
   decreases to
 

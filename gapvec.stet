@@ -88,6 +88,45 @@ pub fn GapVec.push(edit self, take slot: Slot<T, R>) {
   prove identical(@unpacked(old @size), old slot)
 }
 
+// Replaces what a position holds. Changing it between present and absent takes time in proportion
+// to the positions after it, since the packed lists have to shift.
+pub fn GapVec.set(edit self, position: Int, take slot: Slot<T, R>) {
+  require 0 <= position < @size
+
+  claim identical(@contents(), (old self).contents().with_item_at(position, old slot))
+
+  proof bitmap.rank_is_an_index(@presence, position)
+  rank = @presence.rank(position)
+  was_present = @presence.has(position)
+  match take slot {
+    :present(value) if was_present => @values[rank] = value
+    :absent(reason) if not was_present => @reasons[position - rank] = reason
+    :present(value) => {
+      _ = @reasons.remove(position - rank)
+      @values.insert(rank, value)
+      @presence.flip(position)
+    }
+    :absent(reason) => {
+      _ = @values.remove(rank)
+      @reasons.insert(position - rank, reason)
+      @presence.flip(position)
+    }
+  }
+
+  prove every other in 0..@size {
+    identical(
+      @unpacked(other),
+      if other == position { old slot } else { (old self).unpacked(other) },
+    )
+  } by {
+    bitmap.rank_is_an_index(old @presence, other)
+    bitmap.rank_steps(old @presence, min(other, position))
+    if other != position {
+      bitmap.rank_grows(old @presence, min(other, position) + 1, max(other, position))
+    }
+  }
+}
+
 // Returns what a position holds, borrowing its value.
 pub fn GapVec.at(self, position: Int) -> Slot<read T, R> {
   require 0 <= position < @size

@@ -10,6 +10,28 @@ test "each position gives back what was put there" (pattern: List<Cell>, size: L
   expect column.reasons == reasons_of(slots)
 }
 
+type Edit = push(Cell) | set(Length, Cell)
+
+test "edits agree with a plain list" (pattern: List<Cell>, size: Length, edits: List<Edit>) {
+  var slots = cells(pattern, size), column = Column.of(slots)
+  for change in edits {
+    match change {
+      :push(slot) => {
+        slots.push(slot)
+        column.push(slot)
+      }
+      :set(at, slot) => {
+        if slots.is_empty() { continue }
+        slots[at % slots.size] = slot
+        column.set(at % slots.size, slot)
+      }
+    }
+
+    expect column.slots() == slots
+    expect column == Column.of(slots)
+  }
+}
+
 test "get returns none only outside the vector" {
   names = GapVec<Text, Why>.of([:present("Ann"), :absent(:refused)])
   expect names.at(0) == :present("Ann")
