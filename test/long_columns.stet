@@ -1,0 +1,67 @@
+// Runs each operation on millions of positions, where one that took quadratic time wouldn't finish.
+// It checks the answers, and prints how long each took.
+import gapvec { GapVec, Reason, Slot, both, first_present, negated }
+
+const rounds = 1_000_000
+
+type Fault = missed | broken
+
+Fault is Reason {
+  fn priority(self) -> Int {
+    if self == :broken { 2 } else { 1 }
+  }
+
+  fn is_fillable(self) -> Bool { self == :missed }
+}
+
+type Column = GapVec<Int, Fault>
+type Cell = Slot<Int, Fault>
+
+fn repeated(pattern: [Cell]) -> Column { Column.of(pattern.repeat(rounds)) }
+
+fn timed<T, E>(name: Str, work: fn() -> T fails E) -> T fails E {
+  start = Clock.monotonic()
+  answer = work()
+  Console.print("{name.pad_end(16)}{Clock.monotonic() - start}")
+  answer
+}
+
+fn check(name: Str, is_right: Bool) {
+  if not is_right { panic("{name} gave the wrong answer") }
+}
+
+fn main() {
+  (missed, broken) = (Cell.absent(:missed), Cell.absent(:broken))
+  a = timed("of", () => repeated([:present(1), missed, :present(3), missed, broken]))
+  b = repeated([:present(10), :present(20), broken, broken, missed])
+
+  sums = timed("zip_with", () => a.zip_with(b, (x, y) => x + y))
+  check("zip_with", sums == repeated([:present(11), missed, broken, broken, broken]))
+
+  merged = timed("first_present", () => first_present([a, b]))
+  check(
+    "first_present",
+    merged == repeated([:present(1), :present(20), :present(3), broken, broken]),
+  )
+
+  filled = timed("fill_forward", () => a.fill_forward(2))
+  check("fill_forward", filled == repeated([:present(1), :present(1), :present(3), missed, broken]))
+
+  is_small = timed("map", () => a.map(x => x < 2))
+  mask = timed("both", () => both(negated(is_small), b.reason_mask(:broken)))
+  kept = timed("filter", () => a.filter(mask, unknown: :keep))
+  check("filter", kept == repeated([:present(3), missed]))
+
+  total = timed("sum", () => a.sum(Int))
+  check("sum", total.answer == 4 * rounds and total.used == 2 * rounds)
+  check(
+    "left_out",
+    total.left_out.get(:missed) == 2 * rounds and total.left_out.get(:broken) == rounds,
+  )
+
+  var one_gap = repeated([missed, missed, missed, missed, missed])
+  timed("set", () => one_gap.set(0, :present(7)))
+  longest = one_gap.size - 1
+  check("a gap that's too long", one_gap.fill_forward(longest - 1) == one_gap)
+  check("a gap that just fits", one_gap.fill_forward(longest).sum(Int).answer == 7 * one_gap.size)
+}
