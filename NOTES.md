@@ -13,3 +13,12 @@
 5. An unknown in a mask is never taken for true or false unless I say so.
 6. Taking the first present value never skips one, and leaves a hole only where every vector has one.
 7. A reduction accounts for every position: it was either used, or counted under its reason.
+
+## Other rules
+- A filled position is an ordinary present value from then on, and reductions count it as used. To tell which were filled, keep the original's `presence_mask`.
+- With `:mark_absent`, a position that's already absent keeps its own reason unless the mask's has a higher priority.
+- `first_present` fails with `NoVectors` for an empty list, and checks the size of every vector, even one whose values aren't needed.
+- A NaN is a present value, and makes `sum`, `min`, `max` and `mean` NaN. To leave NaNs out, turn them into absences with `and_then`.
+- With no present values, `sum` is 0, and `min`, `max` and `mean` are none.
+- `left_out` lists only the reasons that occur, in order of first occurrence. Reasons with different payloads are counted apart.
+- Your function is called once for each value, in order of position, and not again after it fails.
