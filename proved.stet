@@ -1,6 +1,6 @@
 // This file is only here for its proofs, and the package's users can't import it. A generic
 // function's claims are proved for the types and closures that it's given, so it's given some here.
-import ./gapvec { GapVec, Reason, Reduced, follows_fill_rule, is_gap, surviving_reason }
+import ./gapvec { GapVec, Reason, Reduced, Slot, follows_fill_rule, is_gap, surviving_reason }
 
 // A reason that can have any priority, and may be fillable or not.
 pub data AnyReason { id: Int, level: Int, fillable: Bool }
@@ -11,6 +11,7 @@ pub AnyReason is Reason {
 }
 
 pub type Column = GapVec<Int, AnyReason>
+pub type Cell = Slot<Int, AnyReason>
 
 pub fn halves(column: Column) -> Column { column.map(value => value / 2) }
 
@@ -85,3 +86,14 @@ pub fn count_of_values(column: Column) -> Reduced<Int, AnyReason> {
 }
 
 pub fn total(column: Column) -> Reduced<i128, AnyReason> { column.sum(i128) }
+
+// A vector that's made, corrected and read back gives what a plain list would.
+pub fn round_trip(slots: [Cell], position: Int, correction: Cell) -> List<Cell> {
+  require 0 <= position < slots.size
+
+  claim result == slots.with_item_at(position, correction)
+
+  var column = Column.of(slots)
+  column.set(position, correction)
+  column.slots()
+}

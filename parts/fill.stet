@@ -6,6 +6,7 @@ part of gapvec
 pub fn GapVec.fill_forward<T: Copy, R>(self, max_gap: Size) -> GapVec<T, R> {
   spec before = @contents()
 
+  claim terminates
   claim result.size == @size
   claim every position in 0..@size {
     if before[position] is :present(_) { identical(result.contents()[position], before[position]) }
