@@ -68,6 +68,8 @@ pub fn Bitmap.flip(edit self, at: Int) {
   spec flipped = @blocks
   for later in at / 64 + 1..@blocks.size {
     invariant @blocks.size == flipped.size
+
+    // Only the running counts change, and only in the blocks that this loop has passed.
     invariant every index, block in @blocks {
       block.bits == flipped[index].bits
         and block.set_before
@@ -77,7 +79,7 @@ pub fn Bitmap.flip(edit self, at: Int) {
     @blocks[later].set_before += step
   }
 
-  prove flipped[@size / 64].bits >> (@size % 64) == 0 by { cases at / 64 == @size / 64 }
+  prove flipped[@size / 64].bits >> (@size % 64) == 0
 }
 
 fn is_set(bits: u64, at: Int) -> Bool {
@@ -172,7 +174,6 @@ pub proof fn rank_steps(bitmap: Bitmap, at: Int) {
   claim bitmap.rank(at + 1) == bitmap.rank(at) + Int(bitmap.has(at))
 
   count_steps(bitmap.blocks[at / 64].bits, at % 64)
-  cases at % 64 == 63
 }
 
 pub proof fn rank_grows(bitmap: Bitmap, from: Int, to: Int) {

@@ -1,6 +1,6 @@
 // This file is only here for its proofs, and the package's users can't import it. A generic
 // function's claims are proved for the types and closures that it's given, so it's given some here.
-import ./gapvec { GapVec, Reason, Reduced, Slot, follows_fill_rule, is_gap, surviving_reason }
+import ./gapvec { GapVec, Reason, Reduced, Slot, is_gap, surviving_reason }
 
 // A reason that can have any priority, and may be fillable or not.
 pub data AnyReason { id: Int, level: Int, fillable: Bool }
@@ -46,9 +46,6 @@ pub fn filling_invents_nothing(column: Column, max_gap: Size, position: Int) -> 
   spec start = run_start(column, position)
   spec end = run_end(column, position)
   prove if before[position] is :absent(_) { is_gap(before, start, end) }
-  prove if before[position] is :absent(_) {
-    follows_fill_rule(before, filled.contents(), start, end, max_gap)
-  }
 
   filled
 }

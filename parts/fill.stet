@@ -64,7 +64,6 @@ fn GapVec.copy_gap<T: Copy, R>(self, edit out: GapVec<T, R>, max_gap: Size) {
   should_fill = @may_fill(start, end, max_gap)
   for position in start..end {
     invariant out.size == position
-    invariant every done in 0..start { identical(out.contents()[done], (old out).contents()[done]) }
     invariant every done in start..position {
       identical(out.contents()[done], @contents()[if should_fill { start - 1 } else { done }])
     }

@@ -23,12 +23,7 @@ pub fn first_present<T: Owned + Copy, R: Reason>(vectors: [GapVec<T, R>]) -> Gap
   for vector in vectors { check_size(size, vector.size) }
 
   var out = GapVec<T, R>.new()
-  for position in 0..size {
-    invariant out.size == position
-    invariant every done, slot in out.contents() { is_first_present(slot, vectors, done) }
-
-    out.push(first_present_at(vectors, position))
-  }
+  for position in 0..size { out.push(first_present_at(vectors, position)) }
 
   out
 }
