@@ -8,6 +8,8 @@ test "the reason with the higher priority survives, and the first wins a tie" {
   expect surviving_reason(Why.broken, Why.skipped) == :broken
   expect surviving_reason(Why.refused, Why.dropped) == :refused
   expect surviving_reason(Why.dropped, Why.refused) == :dropped
+  expect surviving_reason(Why.error(5), Why.error(4)) == :error(5)
+  expect surviving_reason(Why.error(4), Why.error(5)) == :error(4)
 }
 
 test "map sees each present value once, in order" (pattern: List<Cell>, size: Length) {

@@ -1,17 +1,24 @@
 // What the tests share: a set of reasons, and a way to get vectors that span several blocks.
 import gapvec { GapVec, Reason, Slot }
 
-// There's a tie in priority, and being fillable doesn't follow from priority.
-pub table Why | level: Int | fillable: Bool {
-  skipped     | -1         | true
-  refused     | 2          | false
-  dropped     | 2          | true
-  broken      | 7          | false
-}
+// Few codes, so that drawn reasons often share one.
+pub type Code = Int where 4 <= it <= 5
+
+// There's a tie in priority, and being fillable doesn't follow from priority. Two errors differ in
+// nothing but their payloads.
+pub type Why = skipped | refused | dropped | error(Code) | broken
 
 pub Why is Reason {
-  fn priority(self) -> Int { @level }
-  fn is_fillable(self) -> Bool { @fillable }
+  fn priority(self) -> Int {
+    match self {
+      :skipped => -1
+      :refused | :dropped => 2
+      :error(_) => 3
+      :broken => 7
+    }
+  }
+
+  fn is_fillable(self) -> Bool { self is :skipped | :dropped }
 }
 
 pub type Cell = Slot<u8, Why>
@@ -40,5 +47,5 @@ pub fn reasons_of(slots: [Cell]) -> List<Why> {
 // The model of absences meeting: the first of the reasons that have the highest priority.
 pub fn strongest<T>(slots: [Slot<T, Why>]) -> Why {
   reasons = slots.filter_map(slot => if slot is :absent(reason) { reason } else { none })
-  reasons.sorted_by(reason => -reason.level)[0]
+  reasons.sorted_by(reason => -reason.priority())[0]
 }

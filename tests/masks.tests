@@ -40,6 +40,24 @@ test "masks can be made from presence and from a reason" {
   expect "{column.reason_mask(:refused)}" == "[false, true, false]"
 }
 
+test "a reason's mask tells payloads apart" {
+  column = Column.of([:absent(:error(4)), :absent(:error(5)), :present(4), :absent(:error(4))])
+  expect "{column.reason_mask(:error(4))}" == "[true, false, false, true]"
+  expect "{column.reason_mask(:error(5))}" == "[false, true, false, false]"
+}
+
+test "masks of presence and of a reason agree with a plain list" (
+  pattern: List<Cell>,
+  size: Length,
+  reason: Why,
+) {
+  slots = cells(pattern, size)
+  column = Column.of(slots)
+  expect column.presence_mask().slots() == slots.map(slot => Flag.present(slot is :present(_)))
+  expect column.reason_mask(reason).slots()
+    == slots.map(slot => { Flag.present(slot == :absent(reason)) })
+}
+
 test "the caller chooses what a filter does with unknowns" {
   column = Column.of([:present(1), :present(2), :present(3), :absent(:broken), :absent(:skipped)])
   mask = Mask<Why>.of_optionals([true, false, none, none, none], :refused)

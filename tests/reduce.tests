@@ -17,6 +17,13 @@ test "a reduction says what it left out, and why" {
   expect column.mean().answer == 150.5
 }
 
+test "reasons with different payloads are counted apart, in order of first occurrence" {
+  column = Column.of([:absent(:error(5)), :present(1), :absent(:error(4)), :absent(:error(5))])
+  left_out = column.max().left_out
+  expect left_out.keys() == [:error(5), :error(4)]
+  expect left_out.values() == [2, 1]
+}
+
 test "reductions agree with a plain list" (pattern: List<Cell>, size: Length) {
   slots = cells(pattern, size)
   values = values_of(slots)

@@ -54,5 +54,6 @@ test "vectors are equal when their positions are" (a: List<Cell>, b: List<Cell>)
 
 test "a vector prints its values and its reasons" {
   expect "{Column.of([:present(3), :absent(:skipped), :present(5)])}" == "[3, <skipped>, 5]"
+  expect "{Column.of([:absent(:error(4))])}" == "[<error(4)>]"
   expect "{Column.new()}" == "[]"
 }
