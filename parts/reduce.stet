@@ -27,7 +27,8 @@ pub fn GapVec.fold<T, R, Answer, E>(
 }
 
 // Adds up `term` of each value, as in `sum(Int)` or `sum(order => order.price)`. The total has the
-// term's type, and like any `+`, it panics if it overflows that. The sum of no values is 0.
+// term's type, or is an Int if that's narrower, and like any `+`, it panics if it overflows. The
+// sum of no values is 0.
 pub fn GapVec.sum<T, R, N: Addable, E>(self, term: fn(T) -> N fails E) -> Reduced<N, R> fails E {
   claim if succeeds { accounts_for(result, self) }
 

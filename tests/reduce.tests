@@ -1,5 +1,5 @@
-import gapvec { GapVec, Reduced }
-import ./helpers { Cell, Column, Length, Why, cells, reasons_of, values_of }
+import gapvec { GapVec, Reduced, Slot }
+import ./helpers { Cell, Column, Length, Why, cells, reasons_of, stretched, values_of }
 
 fn expect_counts<Answer>(reduced: Reduced<Answer, Why>, slots: [Cell]) {
   reasons = reasons_of(slots)
@@ -45,6 +45,63 @@ test "reductions agree with a plain list" (pattern: List<Cell>, size: Length) {
   expect_counts(column.mean(), slots)
 }
 
+test "negative values count as negative" {
+  column = GapVec<Int, Why>.of_optionals([-3, none, 1], :skipped)
+  expect column.sum(Int).answer == -2
+  expect column.min().answer == -3 and column.max().answer == 1
+  expect column.mean().answer == -1.0
+  expect GapVec<Int, Why>.of_optionals([-3, none, -1], :skipped).max().answer == -1
+}
+
+// Any total of 200 of these is exact as a float, so the mean has one right answer.
+test "reductions of signed values agree with a plain loop" (
+  pattern: List<Slot<i32, Why>>,
+  size: Length,
+) {
+  slots = stretched(pattern, size, :absent(:skipped))
+  var count = 0, total = 0, least: i32? = none, greatest: i32? = none
+  for slot in slots {
+    :present(value) = slot else continue
+    count += 1
+    total += value
+    least = min(least else value, value)
+    greatest = max(greatest else value, value)
+  }
+
+  mean: F64? = if count > 0 { F64(total) / F64(count) } else { none }
+  column = GapVec<i32, Why>.of(slots)
+  expect column.sum(Int).answer == total
+  expect column.min().answer == least and column.max().answer == greatest
+  expect column.mean().answer == mean
+
+  // Dividing by a power of two is exact too.
+  eighths = column.map(value => F64(value) / 8.0)
+  expect eighths.sum(value => value).answer == F64(total) / 8.0
+  expect eighths.min().answer == least.map(value => F64(value) / 8.0)
+  expect eighths.max().answer == greatest.map(value => F64(value) / 8.0)
+  expect eighths.mean().answer == mean.map(value => value / 8.0)
+}
+
+type Usd = Decimal(2)
+
+test "money and text can be reduced too" {
+  balances = GapVec<Usd, Why>.of_optionals([1.50, none, -2.25], :refused)
+  expect balances.sum(balance => balance).answer == -0.75
+  expect balances.mean().answer == -0.375
+
+  names = GapVec<Text, Why>.of_optionals(["Bo", none, "Ann", "Cyril"], :refused)
+  expect names.min().answer == "Ann" and names.max().answer == "Cyril"
+  expect names.sum(name => name.size).answer == 10
+}
+
+test "a total may be too large for the values' own type" {
+  small = Column.of_values([200, 100]).sum(value => value)
+  expect small.answer == 300
+
+  huge = GapVec<Int, Why>.of_values([Int.max_value(), Int.max_value()])
+  expect huge.sum(i128).answer == 2 * i128(Int.max_value())
+}
+
 test "with no values there's no least, greatest or mean" {
   column = each(Column.new(), Column.of([:absent(:refused)]))
   expect column.min().answer is none and column.max().answer is none
@@ -59,11 +116,23 @@ test "the mean of huge numbers doesn't overflow" {
   expect GapVec<Int, Why>.of_values([1 << 62, 1 << 62]).mean().answer == F64(1 << 62)
 }
 
+test "the mean of huge floats keeps its sign and its size" {
+  huge = each(1.0, -1.0) * F64(2).powi(1023)
+  column = GapVec<F64, Why>.of_optionals([huge, huge, none, huge, -huge], :dropped)
+  expect column.mean().answer == huge / 2.0
+}
+
+test "an infinity isn't scaled away" {
+  infinity = each(1.0, -1.0) * F64.infinity()
+  expect GapVec<F64, Why>.of_values([1.0e308, 1.0e308, infinity]).mean().answer == infinity
+}
+
 test "a NaN is a value, and is never left out" {
   var values: List<F64> = [1.0, 2.0]
   values.insert(each(0..=2), 0.0 / 0.0)
   column = GapVec<F64, Why>.of_values(values)
   expect column.mean().used == 3
+  expect column.sum(value => value).answer.is_nan()
   for answer in [column.mean().answer, column.min().answer, column.max().answer] {
     expect answer is some(number) and number.is_nan()
   }
