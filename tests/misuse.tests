@@ -1,0 +1,35 @@
+// What README.md says is checked at run time. A wrong answer here would be worse than the panic.
+import gapvec { GapVec, first_present }
+import sim
+import tasks
+import ./helpers { Column, Why }
+
+// The bitmap has room for positions past the end, so only the check keeps them from being read.
+test "reading or replacing a position that's out of range panics" {
+  sim.allow_panics(2)
+  position = each(-1, 2, 63, 64)
+  column = Column.of([:present(1), :absent(:broken)])
+  expect tasks.isolated(() => column.at(position) is :present(_)) fails tasks.StopReport { .. }
+  expect tasks.isolated(() => {
+    var changed = column
+    changed.set(position, :present(2))
+    changed
+  }) fails tasks.StopReport { .. }
+}
+
+test "a sum that overflows panics, and doesn't wrap" {
+  sim.allow_panics(1)
+  column = GapVec<Int, Why>.of_values(each([Int.max_value(), 1], [Int.min_value(), -1]))
+  expect tasks.isolated(() => column.sum(Int)) fails tasks.StopReport { .. }
+}
+
+fn refusal(columns: [Column]) -> Text {
+  _ = first_present(columns) catch e { return "{e}" }
+  "accepted"
+}
+
+test "a refusal says what was expected" {
+  expect refusal([]) == "expected at least one vector"
+  expect refusal([Column.of_values([1]), Column.new()])
+    == "expected a vector of size 1, but found one of size 0"
+}
