@@ -1,5 +1,8 @@
 // Cleans up a morning of temperatures from a greenhouse's two probes.
-import gapvec { GapVec, Reason, first_present }
+//
+// `stet prove` also proves this program by itself, and prints "Not proved" for the proof steps of
+// any function that it doesn't call, though proved.stet covers them. So keep its `of` and `set`.
+import gapvec { GapVec, Reason, Slot, first_present }
 
 // A missed radio packet says nothing about the air, so the last reading can stand in for it. The
 // other two need a person to look, and mustn't be papered over.
@@ -17,16 +20,13 @@ Fault is Reason {
 type Temperatures = GapVec<F64, Fault>
 
 // The logger writes "-" for a missed packet, and an error code if the probe has failed.
-fn read_log(log: Str) -> Temperatures {
-  var readings = Temperatures.new()
-  for word in log.words() {
-    if word.to_float() is some(degrees) {
-      readings.push(:present(degrees))
-    } else {
-      readings.push(:absent(if word == "-" { :missed } else { :broken }))
-    }
-  }
+fn read_word(word: Str) -> Slot<F64, Fault> {
+  if word.to_float() is some(degrees) { return :present(degrees) }
+  :absent(if word == "-" { :missed } else { :broken })
+}
 
+fn read_log(log: Str) -> Temperatures {
+  readings = Temperatures.of(log.words().map(read_word))
   readings.and_then(degrees => {
     if -30.0 <= degrees <= 60.0 { :present(degrees) } else { :absent(:implausible) }
   })
@@ -34,7 +34,11 @@ fn read_log(log: Str) -> Temperatures {
 
 fn main() {
   roof = read_log("18 - 21 - - 26 850 E4 - - - 24")
-  bench = read_log("17 19 20 - - 24 - - 27 - E2 23")
+  var bench = read_log("17 19 20 - - 24 - - 27 - - 23")
+
+  // The gardener found the bench probe knocked off its stand, which its log doesn't show.
+  bench.set(10, :absent(:broken))
+
   Console.print("roof      {roof}")
   Console.print("bench     {bench}")
   Console.print("spread    {roof.zip_with(bench, (high, low) => high - low)}")
