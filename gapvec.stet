@@ -54,6 +54,11 @@ pub fn GapVec.of(take slots: List<Slot<T, R>>) -> GapVec<T, R> {
 
 // Returns a vector that has no absences.
 pub fn GapVec.of_values(take values: List<T>) -> GapVec<T, R> {
+  claim result.size == (old values).size
+  claim every position, value in old values {
+    identical(result.contents()[position], :present(value))
+  }
+
   var vector = GapVec<T, R>.new()
   for value in take values { vector.push(:present(value)) }
   vector
@@ -61,6 +66,14 @@ pub fn GapVec.of_values(take values: List<T>) -> GapVec<T, R> {
 
 // Returns a vector in which each none is absent for the same reason.
 pub fn GapVec.of_optionals(take values: List<T?>, reason: R) -> GapVec<T, R> {
+  claim result.size == (old values).size
+  claim every position, optional in old values {
+    match optional {
+      some(value) => identical(result.contents()[position], :present(value))
+      none => identical(result.contents()[position], :absent(reason))
+    }
+  }
+
   var vector = GapVec<T, R>.new()
   for optional in take values {
     vector.push(if take optional is some(value) { :present(value) } else { :absent(reason) })
@@ -142,6 +155,10 @@ pub fn GapVec.at(self, position: Int) -> Slot<read T, R> {
 
 // Is like `at`, but returns none if the position is out of range.
 pub fn GapVec.get(self, position: Int) -> Slot<read T, R>? {
+  claim (result is not none) == (0 <= position < @size)
+  claim if result is some(:present(value)) { identical(@contents()[position], :present(value)) }
+  claim if result is some(:absent(reason)) { identical(@contents()[position], :absent(reason)) }
+
   if 0 <= position < @size { @at(position) } else { none }
 }
 

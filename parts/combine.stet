@@ -58,6 +58,16 @@ pub fn GapVec.and_then<T, R, U: Owned, E>(
   self,
   transform: fn(T) -> Slot<U, R> fails E,
 ) -> GapVec<U, R> fails E {
+  claim if succeeds { result.size == @size }
+  claim if succeeds {
+    every position, slot in @contents() {
+      match slot {
+        :present(value) => identical(result.contents()[position], transform(value))
+        :absent(reason) => identical(result.contents()[position], :absent(reason))
+      }
+    }
+  }
+
   var out = GapVec<U, R>.new()
   for position in 0..@size {
     out.push(match @at(position) {

@@ -7,11 +7,21 @@ pub type Mask<R: Reason> = GapVec<Bool, R>
 
 // Returns a mask that's true where there's a value and false elsewhere, with no unknowns.
 pub fn GapVec.presence_mask(self) -> Mask<R> {
+  claim result.size == @size
+  claim every position, slot in @contents() {
+    result.contents()[position] == :present(slot is :present(_))
+  }
+
   Mask<R>.of_values(List.filled_by(@size, position => @presence.has(position)))
 }
 
 // Returns a mask that's true where a position is absent for this reason and false elsewhere.
 pub fn GapVec.reason_mask(self, reason: R) -> Mask<R> {
+  claim result.size == @size
+  claim every position, slot in @contents() {
+    result.contents()[position] == :present(slot is :absent(own) and own == reason)
+  }
+
   Mask<R>.of_values(
     List.filled_by(@size, position => @at(position) is :absent(found) and found == reason)
   )
