@@ -208,3 +208,42 @@ spec fn GapVec.unpacked(self, position: Int) -> Slot<T, R> {
   rank = @presence.rank(position)
   if @presence.has(position) { :present(@values[rank]) } else { :absent(@reasons[position - rank]) }
 }
+
+// The values of the present positions, in order.
+pub spec fn GapVec.present_values(self) -> [T] { values_in(@contents()) }
+
+// The reasons of the absent positions, in order.
+pub spec fn GapVec.absent_reasons(self) -> [R] { reasons_in(@contents()) }
+
+pub spec fn values_in<T: Owned, R: Reason>(slots: [Slot<T, R>]) -> [T] {
+  slots.filter_map(slot => if slot is :present(value) { some(value) } else { none })
+}
+
+pub spec fn reasons_in<T: Owned, R: Reason>(slots: [Slot<T, R>]) -> [R] {
+  slots.filter_map(slot => if slot is :absent(reason) { some(reason) } else { none })
+}
+
+// The packed lists hold just what the positions do, in the same order.
+pub proof fn packing_keeps_order<T: Owned, R: Reason>(vector: GapVec<T, R>) {
+  claim identical(vector.values, vector.present_values())
+  claim identical(vector.reasons, vector.absent_reasons())
+
+  packing_keeps_order_before(vector, vector.size)
+}
+
+proof fn packing_keeps_order_before<T: Owned, R: Reason>(vector: GapVec<T, R>, end: Int) {
+  require 0 <= end <= vector.size
+  decreases end
+
+  spec rank = vector.presence.rank(end)
+  claim 0 <= rank <= vector.values.size and 0 <= end - rank <= vector.reasons.size
+  claim identical(vector.values[..rank], values_in(vector.contents()[..end]))
+  claim identical(vector.reasons[..end - rank], reasons_in(vector.contents()[..end]))
+
+  if end > 0 {
+    packing_keeps_order_before(vector, end - 1)
+    bitmap.rank_steps(vector.presence, end - 1)
+    bitmap.rank_is_an_index(vector.presence, end - 1)
+    prove identical(vector.contents()[end - 1], vector.unpacked(end - 1))
+  }
+}

@@ -31,30 +31,52 @@ pub fn GapVec.fold<T, R, Answer, E>(
 // sum of no values is 0.
 pub fn GapVec.sum<T, R, N: Addable, E>(self, term: fn(T) -> N fails E) -> Reduced<N, R> fails E {
   claim if succeeds { accounts_for(result, self) }
+  claim if succeeds { identical(result.answer, @present_values().sum(term)) }
 
+  proof packing_keeps_order(self)
   @with_counts(@values.sum(term))
 }
 
 // The answer is none if no value is present, as it is for `max` and `mean`.
 pub fn GapVec.min<T: Ordered + Copy, R>(self) -> Reduced<T?, R> {
   claim accounts_for(result, self)
+  claim (result.answer is none) == (@present_values().size == 0)
+  claim if result.answer is some(answer) {
+    (any value in @present_values() { identical(value, answer) })
+      and every value in @present_values() {
+        if value != value { answer != answer } else { answer != answer or not value < answer }
+      }
+  }
 
+  proof packing_keeps_order(self)
   @with_counts(@values.min())
 }
 
 pub fn GapVec.max<T: Ordered + Copy, R>(self) -> Reduced<T?, R> {
   claim accounts_for(result, self)
+  claim (result.answer is none) == (@present_values().size == 0)
+  claim if result.answer is some(answer) {
+    (any value in @present_values() { identical(value, answer) })
+      and every value in @present_values() {
+        if value != value { answer != answer } else { answer != answer or not value > answer }
+      }
+  }
 
+  proof packing_keeps_order(self)
   @with_counts(@values.max())
 }
 
 pub fn GapVec.mean<T: Number, R>(self) -> Reduced<F64?, R> {
   claim accounts_for(result, self)
+  claim is_mean(result.answer, @present_values())
 
+  proof packing_keeps_order(self)
   @with_counts(mean_of(@values))
 }
 
 fn mean_of<T: Number>(values: [T]) -> F64? {
+  claim is_mean(result, values)
+
   if values.is_empty() { return none }
   count = F64(values.size)
   total = values.sum(value => F64(value))
@@ -67,6 +89,7 @@ fn mean_of<T: Number>(values: [T]) -> F64? {
 
 fn GapVec.with_counts<T, R, Answer>(self, take answer: Answer) -> Reduced<Answer, R> {
   claim accounts_for(result, self)
+  claim identical(result.answer, old answer)
 
   var left_out = Map<R, Int>()
   for done, reason in @reasons {
@@ -80,6 +103,17 @@ fn GapVec.with_counts<T, R, Answer>(self, take answer: Answer) -> Reduced<Answer
 
   proof packing_keeps_counts(self, @size)
   Reduced { answer, used: @values.size, left_out }
+}
+
+// There's a mean if there are values. It's their total divided by their number, if that total is
+// finite. This doesn't say what it is otherwise.
+pub spec fn is_mean<T: Number>(answer: F64?, values: [T]) -> Bool {
+  total = values.sum(value => F64(value))
+  match answer {
+    none => values.size == 0
+    some(mean) => values.size > 0
+      and if total.is_finite() { identical(mean, total / F64(values.size)) }
+  }
 }
 
 // Each position is counted once: as used if it's present, and otherwise under its own reason.
