@@ -84,6 +84,14 @@ pub fn count_of_values(column: Column) -> Reduced<Int, AnyReason> {
 
 pub fn total(column: Column) -> Reduced<i128, AnyReason> { column.sum(i128) }
 
+// The two totals that a user would print add up to the whole column.
+pub fn positions_reported<T: Owned + Ordered + Copy, R: Reason>(column: GapVec<T, R>) -> Int {
+  claim result == column.size
+
+  least = column.min()
+  least.used + least.left_out_total()
+}
+
 // A vector that's made, corrected and read back gives what a plain list would.
 pub fn round_trip(slots: [Cell], position: Int, correction: Cell) -> List<Cell> {
   require 0 <= position < slots.size

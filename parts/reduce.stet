@@ -98,9 +98,12 @@ fn GapVec.with_counts<T, R, Answer>(self, take answer: Answer) -> Reduced<Answer
       (left_out.get(other) else 0) == @reasons[..done].count(each => each == other)
     }
 
+    invariant identical(left_out.keys(), first_occurrences(@reasons[..done]))
+
     left_out.increment(reason)
   }
 
+  proof packing_keeps_order(self)
   proof packing_keeps_counts(self, @size)
   Reduced { answer, used: @values.size, left_out }
 }
@@ -116,17 +119,27 @@ pub spec fn is_mean<T: Number>(answer: F64?, values: [T]) -> Bool {
   }
 }
 
-// Each position is counted once: as used if it's present, and otherwise under its own reason.
+// Each position is counted once: as used if it's present, and otherwise under its own reason. Only
+// the reasons that occur are listed, in order of first occurrence.
 pub spec fn accounts_for<Answer, T: Owned, R: Reason>(
   reduced: Reduced<Answer, R>,
   vector: GapVec<T, R>,
 ) -> Bool {
   reduced.used == vector.contents().count(slot => slot is :present(_))
     and reduced.used + reduced.left_out.values().sum() == vector.size
+    and identical(reduced.left_out.keys(), first_occurrences(vector.absent_reasons()))
     and every reason: R {
       (reduced.left_out.get(reason) else 0)
         == vector.contents().count(slot => slot is :absent(found) and found == reason)
     }
+}
+
+// The reasons, without any that has come before.
+pub spec fn first_occurrences<R: Reason>(reasons: [R]) -> [R] {
+  if reasons.size == 0 { return [] }
+  before = first_occurrences(reasons[..reasons.size - 1])
+  last = reasons[reasons.size - 1]
+  if before.has(last) { before } else { before + [last] }
 }
 
 // Counting in the packed lists gives the same as counting the positions before `end`.
