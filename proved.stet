@@ -1,5 +1,7 @@
 // This file is only here for its proofs, and the package's users can't import it. A generic
 // function's claims are proved for the types and closures that it's given, so it's given some here.
+part proofs/calls
+
 import ./gapvec { GapVec, Reason, Reduced, Slot, is_gap, surviving_reason }
 
 // A reason that can have any priority, and may be fillable or not.
