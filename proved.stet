@@ -1,8 +1,8 @@
-// This file is only here for its proofs, and the package's users can't import it. A generic
-// function's claims are proved for the types and closures that it's given, so it's given some here.
-part proofs/calls
+// This file is only here for its proofs, and the package's users can't import it. It has the
+// rules that are about several calls, or about a particular function that's passed in.
+part proofs/any_types, proofs/calls
 
-import ./gapvec { GapVec, Reason, Reduced, Slot, is_gap, surviving_reason }
+import ./gapvec { GapVec, Reason, Reduced, SizeMismatch, Slot, is_gap, surviving_reason }
 
 // A reason that can have any priority, and may be fillable or not.
 pub data AnyReason { id: Int, level: Int, fillable: Bool }

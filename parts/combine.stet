@@ -27,7 +27,9 @@ pub fn GapVec.map<T, R, U: Owned, E>(self, transform: fn(T) -> U fails E) -> Gap
   claim if succeeds {
     every position, slot in @contents() {
       match slot {
-        :present(value) => identical(result.contents()[position], :present(transform(value)))
+        :present(value) => {
+          transform(value) returns made and identical(result.contents()[position], :present(made))
+        }
         :absent(reason) => identical(result.contents()[position], :absent(reason))
       }
     }
@@ -42,7 +44,9 @@ pub fn GapVec.map<T, R, U: Owned, E>(self, transform: fn(T) -> U fails E) -> Gap
 
   prove every position in 0..@size {
     match @unpacked(position) {
-      :present(value) => identical(mapped.unpacked(position), :present(transform(value)))
+      :present(value) => {
+        transform(value) returns made and identical(mapped.unpacked(position), :present(made))
+      }
       :absent(reason) => identical(mapped.unpacked(position), :absent(reason))
     }
   } by {
