@@ -28,25 +28,43 @@ pub proof fn no_order_hides_a_reason(a: AnyReason, b: AnyReason, c: AnyReason) {
   claim surviving_reason(surviving_reason(a, b), c) == surviving_reason(a, surviving_reason(b, c))
 }
 
-// Filling never hides an absence that wasn't fillable, and never makes up a value or uses a stale
-// one: what it puts in was really there, at most `max_gap` positions earlier.
+// What filling does to any one position, from the side of someone who reads the result.
 pub fn filling_invents_nothing(column: Column, max_gap: Size, position: Int) -> Column {
   require 0 <= position < column.size
 
   spec before = column.contents()
+  spec start = run_start(column, position)
+  spec end = run_end(column, position)
   claim result.size == column.size
+
+  // It never hides an absence that wasn't fillable, and never makes up a value or uses a stale one:
+  // what it puts in is the latest value, from at most `max_gap` positions earlier.
   claim if result.contents()[position] != before[position] {
     before[position] is :absent(reason)
       and reason.fillable
       and result.contents()[position] is :present(_)
       and any source in 0..position {
-        position - source <= max_gap and before[source] == result.contents()[position]
+        position - source <= max_gap
+          and before[source] == result.contents()[position]
+          and every between in source + 1..position { before[between] is :absent(_) }
       }
   }
 
+  // It never fills a gap in part: two absences that touch are both filled, or neither is.
+  claim if position > 0 and before[position - 1] is :absent(_) and before[position] is :absent(_) {
+    (result.contents()[position - 1] is :present(_)) == (result.contents()[position] is :present(_))
+  }
+
+  // It never leaves a hole without cause: there was no value to carry, or the gap was too long, or
+  // something in it wasn't fillable.
+  claim if result.contents()[position] is :absent(_) {
+    before[position] is :absent(_)
+      and (start == 0
+        or end - start > max_gap
+        or any at in start..end { before[at] is :absent(reason) and not reason.fillable })
+  }
+
   filled = column.fill_forward(max_gap)
-  spec start = run_start(column, position)
-  spec end = run_end(column, position)
   prove if before[position] is :absent(_) { is_gap(before, start, end) }
 
   filled
