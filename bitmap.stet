@@ -63,6 +63,16 @@ pub fn Bitmap.flip(edit self, at: Int) {
   }
 
   step = if @has(at) { -1 } else { 1 }
+  prove every later in at / 64 + 1..@blocks.size {
+    0 <= @blocks[later].set_before + step <= @size
+  } by {
+    rank_steps(self, at)
+    rank_grows(self, 0, at)
+    rank_grows(self, at + 1, later * 64)
+    count_steps(@blocks[later].bits, 0)
+    prove @rank(later * 64) == @blocks[later].set_before
+  }
+
   proof flip_changes_counts(@blocks[at / 64].bits, at % 64)
   @blocks[at / 64].bits = with_flipped_bit(@blocks[at / 64].bits, at % 64)
   spec flipped = @blocks

@@ -109,6 +109,7 @@ pub fn GapVec.set(edit self, position: Int, take slot: Slot<T, R>) {
   claim identical(@contents(), (old self).contents().with_item_at(position, old slot))
 
   proof bitmap.rank_is_an_index(@presence, position)
+  proof bitmap.rank_grows(@presence, position, @size)
   rank = @presence.rank(position)
   was_present = @presence.has(position)
   match take slot {
@@ -149,6 +150,7 @@ pub fn GapVec.at(self, position: Int) -> Slot<read T, R> {
     :absent(reason) => identical(@contents()[position], :absent(reason))
   }
 
+  proof bitmap.rank_is_an_index(@presence, position)
   rank = @presence.rank(position)
   if @presence.has(position) { :present(@values[rank]) } else { :absent(@reasons[position - rank]) }
 }
