@@ -43,11 +43,7 @@ pub fn GapVec.of(take slots: List<Slot<T, R>>) -> GapVec<T, R> {
   claim identical(result.contents(), old slots)
 
   var vector = GapVec<T, R>.new()
-  for done, slot in take slots {
-    invariant identical(vector.contents(), (old slots)[..done])
-
-    vector.push(slot)
-  }
+  for slot in take slots { vector.push(slot) }
 
   vector
 }

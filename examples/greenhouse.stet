@@ -1,7 +1,7 @@
 // Cleans up a morning of temperatures from a greenhouse's two probes.
 //
 // `stet prove` also proves this program by itself, and prints "Not proved" for the proof steps of
-// any function that it doesn't call, though proved.stet covers them. So keep its `of` and `set`.
+// any function that it doesn't call, though proved.stet covers them. So keep its call of `set`.
 import gapvec { GapVec, Reason, Slot, first_present }
 
 // A missed radio packet says nothing about the air, so the last reading can stand in for it. The

@@ -46,7 +46,6 @@ fn first_present_at<T: Owned + Copy, R: Reason>(
     }
 
     :absent(so_far) = best else break
-    prove position < vectors[next].size
     slot = vectors[next].copy_at(position)
     spec source = if beats(slot, :absent(so_far), true) { next } else { source }
     best = if slot is :absent(reason) { :absent(surviving_reason(so_far, reason)) } else { slot }

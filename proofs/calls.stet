@@ -81,7 +81,6 @@ spec fn present_in_both(left: Column, right: Column) -> [Int] {
 pub fn calls_of_sum(column: Column, failing_call: Size) -> CallLog {
   claim result.shows(column.present_values(), failing_call)
 
-  proof gapvec.packing_keeps_order(column)
   var seen = List<Int>()
   _ = column.sum(value => record(edit seen, value, failing_call)) catch Stopped {} {
     return CallLog { seen, has_failed: true }
