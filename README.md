@@ -54,14 +54,32 @@ A `Mask` is a vector of Bools whose absences are its unknowns, so `map` and `zip
 `at`, `get` and `push` take constant time (amortized for `push`). The rest take at most linear time, about 1 to 15 ns a position for Ints. That includes a `set` that changes a position between present and absent.
 
 ## What's proved
-- After `of`, `push` and `set`, each position gives back the value or the reason that was put there, and the others are unchanged.
-- `map` and `zip_with` give a value exactly where their inputs have values, and it's your function's result for those.
-- When two absences meet, in `zip_with`, `first_present`, `filter` or an unknown result of `both` or `either`, the reason with the higher priority survives.
-- `fill_forward` fills all of a gap if it has a value before it, fits the limit and has only fillable reasons. It changes nothing else, so no value is carried further than the limit.
+- After `of`, `of_values`, `of_optionals`, `push` and `set`, each position holds the value or the reason that was put there, and the others are unchanged. `at`, `get` and `slots` give it back, and `get` is none only out of range. `values` and `reasons` hold the same, in order.
+- `map` and `zip_with` give a value exactly where their inputs have values, and it's your function's result for those. `and_then` gives your function's Slot where there was a value. An absence keeps its reason.
+- `map`, `and_then`, `zip_with`, `fold` and `sum` call your function once for each present value (for `zip_with`, each pair), in order, and never for an absent position. After it fails it isn't called again, and the call fails too.
+- When two absences meet, in `zip_with`, `first_present`, `filter` or an unknown result of `both` or `either`, the reason with the higher priority survives, and the earlier wins a tie.
+- `fill_forward` fills all of a gap if it has a value before it, fits the limit and has only fillable reasons. It changes nothing else, so no gap is filled in part, and no value is carried further than the limit.
+- `presence_mask` is true just where there's a value, and `reason_mask` just where the reason equals yours, payload and all. Neither has unknowns.
 - `both`, `either` and `negated` follow three-valued logic, and `filter` keeps just what the mask and your choice for unknowns say, in order.
 - `first_present` takes the earliest value, and leaves a hole only where every vector has one.
-- A reduction counts each position once: as used if it's present, and otherwise under its own reason.
+- A reduction counts each position once: as used if it's present, and otherwise under its own reason. `left_out` lists just the reasons that occur, in order of first occurrence, and `used` plus `left_out_total()` is the size.
+- `sum` adds up the terms of the present values, and `fold` hands each step's answer to the next. `min` and `max` are a least and a greatest present value, or a NaN if there's one. `mean` is their total as F64s divided by their number, if that total is finite. Those three are none only if no value is present.
+- These calls end, and don't panic, apart from the checks at run time below and your own function's panics.
 
-The proofs are checked for sample types and functions, and are about calls that return. Indexes and overflow are checked at run time.
+### Where the proofs stop
+Most hold for any type of value and any reasons, including those that tie. These are narrower:
+- The calls of your function are proved on vectors of Ints, for a function that records them and may fail on any one. `fold`'s answer is proved for a step that collects the values in a list. See proofs/calls.stet.
+- The results of `map`, `and_then`, `zip_with` and `sum` are proved for functions that change nothing and use no ports, and `sum`'s only for one that can't fail.
+- Ending without a panic is proved on vectors of Ints, with one sample function for each call and an i128 total for `sum`. It leaves out `left_out_total`, `==` and printing, and running out of memory. See proofs/no_panics.stet.
+- `mean`'s answer is proved for Ints and F64s.
 
-Your functions are never called on an absent position. The types leave no value there to call them with, and tests record each call. The reductions' answers, `left_out_total`, `of_values`, `of_optionals`, `get`, `and_then`, `presence_mask`, `reason_mask`, `==` and printing are only tested. test/long_columns.stet runs the main operations on five million positions.
+`stet prove --list-claims` mostly names the types of the demo, which is proved first. `stet prove gapvec.stet --list-claims` shows the general proofs, as "at a sample type".
+
+## What's checked at run time
+`at` and `set` panic on a position that's out of range, and `sum` panics if its running total overflows. Tests check that they do.
+
+## What's only tested
+- The mean of floats whose total isn't finite, and that a NaN makes `sum` and `mean` NaN.
+- `==`, printing, the sizes in a `SizeMismatch` and the words of each failure.
+- That your function's failure reaches you unchanged.
+- Speed. test/long_columns.stet runs the main operations on five million positions.

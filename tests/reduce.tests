@@ -146,4 +146,5 @@ test "a failure of the user's function ends the reduction" {
     u8(0),
     (total, value) => total.checked_add(value) else fail TooLarge {},
   ) fails TooLarge {}
+  expect column.sum(value => value.checked_add(100) else fail TooLarge {}) fails TooLarge {}
 }
