@@ -104,6 +104,12 @@ pub fn count_of_values(column: Column) -> Reduced<Int, AnyReason> {
 
 pub fn total(column: Column) -> Reduced<i128, AnyReason> { column.sum(i128) }
 
+// Floats have a NaN, which the reductions' claims have to allow for.
+pub fn float_summary(readings: GapVec<F64, AnyReason>) -> (F64, F64?, F64?, F64?) {
+  total = readings.sum(reading => reading).answer
+  (total, readings.min().answer, readings.max().answer, readings.mean().answer)
+}
+
 // The two totals that a user would print add up to the whole column.
 pub fn positions_reported<T: Owned + Ordered + Copy, R: Reason>(column: GapVec<T, R>) -> Int {
   claim result == column.size

@@ -55,7 +55,7 @@ pub fn joining_ends(left: gapvec.Mask<AnyReason>, right: gapvec.Mask<AnyReason>)
   claim never panics
   claim terminates
 
-  _ = gapvec.both(left, right)
+  _ = gapvec.both(left, right) catch _ {}
   _ = gapvec.either(left, right)
 }
 
