@@ -1,4 +1,5 @@
 // How close `mean` comes to the true mean.
+import big { Integer }
 import gapvec { GapVec }
 import ./helpers { Why }
 
@@ -20,4 +21,71 @@ test "large values that cancel don't wipe out a small one" {
   expect mean_of<F64>([1.0e16, 3.0, -1.0e16]) == 1.0
   expect mean_of<F64>([1.0e308, 1.0e308, 5.0 * F64.smallest_normal(), -1.0e308, -1.0e308])
     == F64.smallest_normal()
+}
+
+// Every F64 is a whole number of the smallest one, so the model can work without rounding. An
+// infinity counts as the step after the largest F64.
+fn exact(number: F64) -> Integer {
+  exponent = Int((number.bits() >> 52) & 0x7ff)
+  fraction = Int(number.bits() & ((1 << 52) - 1))
+  digits = if exponent == 0 { fraction } else { fraction + (1 << 52) }
+  Integer.from_int(if number < 0.0 { -digits } else { digits }).shl(max(exponent - 1, 0))
+}
+
+// Rounding piles up over many like values, so a column is drawn as runs of them.
+data Run<T> { value: T, repeats: u8 }
+
+// The true mean is strictly between the answer's two neighbors. So the answer is exact if an F64
+// can be, and is never outside the range of the values.
+fn expect_true_mean<T: Number>(runs: [Run<T>]) {
+  var values = List<T>(), total = Integer.from_int(0)
+  for run in runs {
+    values.grow_by(run.repeats, run.value)
+    total = total.add(exact(F64(run.value)).mul_int(run.repeats))
+  }
+
+  answer = mean_of(values)
+  expect (answer is none) == values.is_empty()
+  mean = answer else return
+
+  // An infinity or a NaN settles the answer, whatever the finite values are.
+  unbounded = values.map(value => F64(value)).filter(value => not value.is_finite())
+  if not unbounded.is_empty() {
+    expect if unbounded.sum().is_nan() { mean.is_nan() } else { mean == unbounded.sum() }
+    return
+  }
+
+  expect mean.is_finite()
+  expect exact(mean.nextafter(-F64.infinity())).mul_int(values.size).compare(total) < 0
+  expect exact(mean.nextafter(F64.infinity())).mul_int(values.size).compare(total) > 0
+}
+
+test "the mean of floats is right to the last place" (runs: List<Run<F64>>) {
+  expect_true_mean(runs)
+}
+
+test "so is the mean of Ints" (runs: List<Run<Int>>) { expect_true_mean(runs) }
+
+test "so is the mean of F32s" (runs: List<Run<F32>>) { expect_true_mean(runs) }
+
+type Usd = Decimal(2)
+
+test "so is the mean of money" (runs: List<Run<Usd>>) { expect_true_mean(runs) }
+
+// Values of one magnitude round and cancel each other most. These powers of two take them from
+// the smallest F64 up to where their total overflows.
+test "so is a mean at either end of the floats' range" (runs: List<Run<Int>>) {
+  for power in [-1137, -1100, -1074, -1030, -63, 952, 960] {
+    expect_true_mean(runs.map(run => Run {
+      value: F64(run.value).ldexp(power),
+      repeats: run.repeats,
+    }))
+  }
+}
+
+test "so is a mean whose total only just fits, or only just doesn't" {
+  repeats = u8(each(1..50))
+  share = F64.max_value() / F64(repeats)
+  value = each(1.0, -1.0) * share.nextafter(each(0.0, share, F64.max_value()))
+  expect_true_mean([Run { value, repeats }])
 }
