@@ -19,7 +19,7 @@
 - With `:mark_absent`, a position that's already absent keeps its own reason unless the mask's has a higher priority.
 - `first_present` fails with `NoVectors` for an empty list, and checks the size of every vector, even one whose values aren't needed.
 - A NaN is a present value, and makes `sum`, `min`, `max` and `mean` NaN. To leave NaNs out, turn them into absences with `and_then`.
-- `mean` converts each value to an F64 before it adds, so integers beyond 2^53 are rounded. For an exact total, use `sum(i128)`.
+- `mean` converts each value to an F64, and gives one of the two F64s around the true mean of those. So it doesn't drift on a long column, and is never outside their range.
 - `sum` adds integers that are narrower than Int as an Int.
 - With no present values, `sum` is 0, and `min`, `max` and `mean` are none.
 - `left_out` lists only the reasons that occur, in order of first occurrence. Reasons with different payloads are counted apart.

@@ -63,7 +63,7 @@ A `Mask` is a vector of Bools whose absences are its unknowns, so `map` and `zip
 - `both`, `either` and `negated` follow three-valued logic, and `filter` keeps just what the mask and your choice for unknowns say, in order.
 - `first_present` takes the earliest value, and leaves a hole only where every vector has one.
 - A reduction counts each position once: as used if it's present, and otherwise under its own reason. `left_out` lists just the reasons that occur, in order of first occurrence, and `used` plus `left_out_total()` is the size.
-- `sum` adds up the terms of the present values, and `fold` hands each step's answer to the next. `min` and `max` are a least and a greatest present value, or a NaN if there's one. `mean` is their total as F64s divided by their number, if that total is finite. Those three are none only if no value is present.
+- `sum` adds up the terms of the present values, and `fold` hands each step's answer to the next. `min` and `max` are a least and a greatest present value, or a NaN if there's one. `mean` depends on the present values alone, though its arithmetic is only tested. Those three are none only if no value is present.
 - These calls end, and don't panic, apart from the checks at run time below and your own function's panics.
 
 ### Where the proofs stop
@@ -71,7 +71,6 @@ Most hold for any type of value and any reasons, including those that tie. These
 - The calls of your function are proved on vectors of Ints, for a function that records them and may fail on any one. `fold`'s answer is proved for a step that collects the values in a list. See proofs/calls.stet.
 - The results of `map`, `and_then`, `zip_with` and `sum` are proved for functions that change nothing and use no ports, and `sum`'s only for one that can't fail.
 - Ending without a panic is proved on vectors of Ints, with one sample function for each call and an i128 total for `sum`. It leaves out `left_out_total`, `==` and printing, and running out of memory. See proofs/no_panics.stet.
-- `mean`'s answer is proved for Ints and F64s.
 
 `stet prove --list-claims` mostly names the types of the demo, which is proved first. `stet prove gapvec.stet --list-claims` shows the general proofs, as "at a sample type".
 
@@ -79,7 +78,8 @@ Most hold for any type of value and any reasons, including those that tie. These
 `at` and `set` panic on a position that's out of range, and `sum` panics if its running total overflows. Tests check that they do.
 
 ## What's only tested
-- The mean of floats whose total isn't finite, and that a NaN makes `sum` and `mean` NaN.
+- That `mean` is right to an F64's last place, once each value is converted to an F64. It's compared with exact arithmetic, for Ints, floats of every size and money.
+- That a NaN makes `sum` and `mean` NaN.
 - `==`, printing, the sizes in a `SizeMismatch` and the words of each failure.
 - That your function's failure reaches you unchanged.
 - Speed. test/long_columns.stet runs the main operations on five million positions.

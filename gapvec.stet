@@ -5,6 +5,7 @@ pub module
 
 part parts/combine, parts/masks, parts/first_present, parts/fill, parts/reduce
 
+import math { ExactSum }
 import ./bitmap { Bitmap }
 
 // The user's own type for why a position has no value.

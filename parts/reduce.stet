@@ -66,25 +66,41 @@ pub fn GapVec.max<T: Ordered + Copy, R>(self) -> Reduced<T?, R> {
   @with_counts(@values.max())
 }
 
+// Each value is converted to an F64. The answer is the mean of those, right to its last place
+// however many there are.
 pub fn GapVec.mean<T: Number, R>(self) -> Reduced<F64?, R> {
   claim accounts_for(result, self)
-  claim is_mean(result.answer, @present_values())
+  claim (result.answer is none) == (@present_values().size == 0)
+  claim identical(result.answer, mean_of(@present_values()))
 
   proof packing_keeps_order(self)
   @with_counts(mean_of(@values))
 }
 
 fn mean_of<T: Number>(values: [T]) -> F64? {
-  claim is_mean(result, values)
-
   if values.is_empty() { return none }
-  count = F64(values.size)
-  total = values.sum(value => F64(value))
-  if total.is_finite() { return total / count }
+  mean = scaled_mean(values, 1.0)
+  if mean.is_finite() { return mean }
 
-  // The total of huge floats can overflow where their mean doesn't. A power of two scales exactly.
-  scale = F64(1 << 56)
-  values.sum(value => F64(value) / scale) / count * scale
+  // The total of huge floats can overflow where their mean doesn't. Scaling by a power of two only
+  // rounds values that are too small to matter beside such a total.
+  scale = F64(1 << 57)
+  scaled_mean(values, 1.0 / scale) * scale
+}
+
+// Returns the mean of the values, each multiplied by `factor`.
+fn scaled_mean<T: Number>(values: [T], factor: F64) -> F64 {
+  var total = ExactSum.new()
+  for value in values { total.add(F64(value) * factor) }
+
+  count = F64(values.size)
+  estimate = total.value() / count
+  if not estimate.is_finite() { return estimate }
+
+  // The estimate was rounded twice, which can put it outside the values' range. So correct it by
+  // the part of the total that it leaves over.
+  total.add_product(-estimate, count)
+  estimate + total.value() / count
 }
 
 fn GapVec.with_counts<T, R, Answer>(self, take answer: Answer) -> Reduced<Answer, R> {
@@ -106,17 +122,6 @@ fn GapVec.with_counts<T, R, Answer>(self, take answer: Answer) -> Reduced<Answer
   proof packing_keeps_order(self)
   proof packing_keeps_counts(self, @size)
   Reduced { answer, used: @values.size, left_out }
-}
-
-// There's a mean if there are values. It's their total divided by their number, if that total is
-// finite. This doesn't say what it is otherwise.
-pub spec fn is_mean<T: Number>(answer: F64?, values: [T]) -> Bool {
-  total = values.sum(value => F64(value))
-  match answer {
-    none => values.size == 0
-    some(mean) => values.size > 0
-      and if total.is_finite() { identical(mean, total / F64(values.size)) }
-  }
 }
 
 // Each position is counted once: as used if it's present, and otherwise under its own reason. Only

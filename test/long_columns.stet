@@ -59,6 +59,10 @@ fn main() {
     total.left_out.get(:missed) == 2 * rounds and total.left_out.get(:broken) == rounds,
   )
 
+  now = 1_799_318_174_123
+  times = repeated([:present(now + 1), missed, :present(now + 3), :present(now + 2), broken])
+  check("mean", timed("mean", () => times.mean()).answer == F64(now + 2))
+
   var one_gap = repeated([missed, missed, missed, missed, missed])
   timed("set", () => one_gap.set(0, :present(7)))
   longest = one_gap.size - 1
