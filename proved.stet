@@ -1,6 +1,6 @@
 // This file is only here for its proofs, and the package's users can't import it. It has the
 // rules that are about several calls, or about a particular function that's passed in.
-part proofs/any_types, proofs/calls, proofs/no_panics
+part proofs/any_types, proofs/calls, proofs/no_panics, proofs/user_claims
 
 import ./gapvec { GapVec, Reason, Reduced, SizeMismatch, Slot, is_gap, surviving_reason }
 
