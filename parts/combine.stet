@@ -24,11 +24,16 @@ pub fn surviving_reason<R: Reason>(first: R, second: R) -> R {
 // Calls `transform` once with each present value, in order. The absences stay as they are.
 pub fn GapVec.map<T, R, U: Owned, E>(self, transform: fn(T) -> U fails E) -> GapVec<U, R> fails E {
   claim if succeeds { result.size == @size }
+
+  // This compares values and not Slots, since putting `made` in a Slot would need a proof that the
+  // user's arithmetic can't overflow.
   claim if succeeds {
     every position, slot in @contents() {
       match slot {
         :present(value) => {
-          transform(value) returns made and identical(result.contents()[position], :present(made))
+          result.contents()[position] is :present(kept)
+            and transform(value) returns made
+            and identical(kept, made)
         }
         :absent(reason) => identical(result.contents()[position], :absent(reason))
       }
@@ -45,7 +50,9 @@ pub fn GapVec.map<T, R, U: Owned, E>(self, transform: fn(T) -> U fails E) -> Gap
   prove every position in 0..@size {
     match @unpacked(position) {
       :present(value) => {
-        transform(value) returns made and identical(mapped.unpacked(position), :present(made))
+        mapped.unpacked(position) is :present(kept)
+          and transform(value) returns made
+          and identical(kept, made)
       }
       :absent(reason) => identical(mapped.unpacked(position), :absent(reason))
     }
