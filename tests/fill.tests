@@ -16,6 +16,12 @@ test "a gap is filled only if all of it fits" {
   expect drawn("1...2").fill_forward(1 << 56) == drawn("11112")
 }
 
+fn filled_up_to(picture: Str, limit: Int) -> Column { drawn(picture).fill_forward(limit) }
+
+test "the largest Int serves as no limit" {
+  expect filled_up_to("1...2", Int.max_value()) == drawn("11112")
+}
+
 test "one reason that isn't fillable keeps its whole gap open" {
   expect drawn("1x..2.x.3..x4...").fill_forward(9) == drawn("1x..2.x.3..x4444")
 }
