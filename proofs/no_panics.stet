@@ -59,7 +59,9 @@ pub fn joining_ends(left: gapvec.Mask<AnyReason>, right: gapvec.Mask<AnyReason>)
   _ = gapvec.either(left, right)
 }
 
-pub fn repairing_ends(columns: [Column], max_gap: Size) -> Column {
+pub fn repairing_ends(columns: [Column], max_gap: Int) -> Column {
+  require max_gap >= 0
+
   claim never panics
   claim terminates
 
