@@ -43,7 +43,7 @@ A `Slot` is what one position holds: `:present(value)` or `:absent(reason)`. A r
 | `map(f)`, `and_then(f)` | Transform the present values. For `and_then`, `f` returns a Slot, so it can reject one. |
 | `zip_with(other, f)` | Combines two vectors where both are present. Where both are absent, the higher priority survives, and the receiver wins a tie. |
 | `gapvec.first_present(vectors)` | Takes each value from the first vector that has one, or else the reason with the highest priority. |
-| `fill_forward(max_gap)` | Carries a value across the gap after it, if the whole gap fits and every reason in it is fillable. |
+| `fill_forward(max_gap)` | Carries a value across the gap after it, if the whole gap fits and every reason in it is fillable. For no limit, pass `Int.max_value()`. |
 | `filter(mask, unknown)` | Keeps the positions where the mask is true. Where it's unknown, you choose `:drop`, `:keep` or `:mark_absent`. |
 | `presence_mask()`, `reason_mask(reason)` | Make a mask of what's present, or of what's absent for one reason. |
 | `gapvec.both(a, b)`, `gapvec.either(a, b)`, `gapvec.negated(a)` | Three-valued and, or and not. False and unknown is false, and true or unknown is true. |
@@ -75,7 +75,7 @@ Most hold for any type of value and any reasons, including those that tie. These
 `stet prove --list-claims` mostly names the types of the demo, which is proved first. `stet prove gapvec.stet --list-claims` shows the general proofs, as "at a sample type".
 
 ## What's checked at run time
-`at` and `set` panic on a position that's out of range, and `sum` panics if its running total overflows. Tests check that they do.
+`at` and `set` panic on a position that's out of range, `fill_forward` panics on a negative limit, and `sum` panics if its running total overflows. Tests check that they do.
 
 ## What's only tested
 - That `mean` is right to an F64's last place, once each value is converted to an F64. It's compared with exact arithmetic, for Ints, floats of every size and money.

@@ -29,8 +29,8 @@ pub proof fn no_order_hides_a_reason(a: AnyReason, b: AnyReason, c: AnyReason) {
 }
 
 // What filling does to any one position, from the side of someone who reads the result.
-pub fn filling_invents_nothing(column: Column, max_gap: Size, position: Int) -> Column {
-  require 0 <= position < column.size
+pub fn filling_invents_nothing(column: Column, max_gap: Int, position: Int) -> Column {
+  require max_gap >= 0, 0 <= position < column.size
 
   spec before = column.contents()
   spec start = run_start(column, position)

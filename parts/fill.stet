@@ -1,9 +1,12 @@
 // Carries values forward across short gaps. A gap is a whole run of absent positions.
 part of gapvec
 
+// The most positions that a gap may have. For no limit, pass `Int.max_value()`.
+pub type GapLimit = Int where it >= 0
+
 // Fills a gap with the value just before it, if the gap has at most `max_gap` positions and every
 // reason in it is fillable. Any other gap is left exactly as it was, as is one at the very start.
-pub fn GapVec.fill_forward<T: Copy, R>(self, max_gap: Size) -> GapVec<T, R> {
+pub fn GapVec.fill_forward<T: Copy, R>(self, max_gap: GapLimit) -> GapVec<T, R> {
   spec before = @contents()
 
   claim terminates
@@ -49,7 +52,7 @@ pub fn GapVec.fill_forward<T: Copy, R>(self, max_gap: Size) -> GapVec<T, R> {
 }
 
 // Adds to `out` the gap that starts where `out` ends, filled if it may be.
-fn GapVec.copy_gap<T: Copy, R>(self, edit out: GapVec<T, R>, max_gap: Size) {
+fn GapVec.copy_gap<T: Copy, R>(self, edit out: GapVec<T, R>, max_gap: GapLimit) {
   proved require out.size < @size and @contents()[out.size] is :absent(_)
   proved require out.size == 0 or @contents()[out.size - 1] is :present(_)
 
@@ -87,7 +90,7 @@ fn GapVec.gap_end(self, start: Int) -> Int {
   @size
 }
 
-fn GapVec.may_fill(self, start: Int, end: Int, max_gap: Size) -> Bool {
+fn GapVec.may_fill(self, start: Int, end: Int, max_gap: GapLimit) -> Bool {
   require 0 <= start <= end <= @size
 
   claim result == (start > 0 and end - start <= max_gap and all_fillable(@contents(), start, end))

@@ -52,7 +52,7 @@ pub fn any_masks<T: Owned + Copy, R: Reason>(
 
 pub fn any_repair<T: Owned + Copy, R: Reason>(
   vectors: [GapVec<T, R>],
-  max_gap: Size,
+  max_gap: gapvec.GapLimit,
 ) -> GapVec<T, R> {
   gapvec.first_present(vectors).fill_forward(max_gap)
 }

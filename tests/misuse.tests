@@ -17,6 +17,14 @@ test "reading or replacing a position that's out of range panics" {
   }) fails tasks.StopReport { .. }
 }
 
+// Some libraries take -1 for no limit, so filling nothing would be a silent surprise.
+test "a negative limit on filling panics" {
+  sim.allow_panics(1)
+  limit = each(-1, Int.min_value())
+  column = Column.of([:present(1), :absent(:skipped)])
+  expect tasks.isolated(() => column.fill_forward(limit)) fails tasks.StopReport { .. }
+}
+
 test "a sum that overflows panics, and doesn't wrap" {
   sim.allow_panics(1)
   column = GapVec<Int, Why>.of_values(each([Int.max_value(), 1], [Int.min_value(), -1]))
