@@ -19,6 +19,12 @@ pub fn scaled(column: Column, factor: Int, divisor: Int) -> Column {
     if slot is :absent(_) { result.contents()[position] == slot }
   }
 
+  claim every position, slot in column.contents() {
+    if slot is :present(value) and divisor != 0 {
+      result.contents()[position] is :present(made) and made == value * factor / divisor
+    }
+  }
+
   column.map(value => value * factor / divisor)
 }
 
@@ -26,6 +32,12 @@ pub fn decoded(codes: Column, meanings: [Int]) -> Column {
   claim result.size == codes.size
   claim every position, slot in codes.contents() {
     (result.contents()[position] is :present(_)) == (slot is :present(_))
+  }
+
+  claim every position, slot in codes.contents() {
+    if slot is :present(code) and 0 <= code < meanings.size {
+      result.contents()[position] == :present(meanings[code])
+    }
   }
 
   codes.map(code => meanings[code])
