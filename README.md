@@ -49,9 +49,9 @@ A `Slot` is what one position holds: `:present(value)` or `:absent(reason)`. A r
 | `gapvec.both(a, b)`, `gapvec.either(a, b)`, `gapvec.negated(a)` | Three-valued and, or and not. False and unknown is false, and true or unknown is true. |
 | `fold(initial, step)`, `sum(term)`, `min()`, `max()`, `mean()` | Return the `answer`, how many values were `used`, and how many were `left_out` for each reason. |
 
-A `Mask` is a vector of Bools whose absences are its unknowns, so `map` and `zip_with` make one. Calls that take several vectors fail with `SizeMismatch` if their sizes differ. A failure of your own function passes through to you. `sum` panics if its total overflows, so for huge integers write `sum(i128)`.
+A `Mask` is a vector of Bools whose absences are its unknowns, so `map` and `zip_with` make one. Calls that take several vectors fail with `SizeMismatch` if their sizes differ. A failure of your own function passes through to you. `sum` panics if its total overflows, so for huge integers write `sum(i128)`. Floats are added in the term's type, so for F32s write `sum(F64)`. `mean` doesn't take a type that has a `where`, such as a rating from 1 to 5, so write `map(Int).mean()`.
 
-`at`, `get` and `push` take constant time (amortized for `push`). The rest take at most linear time, about 1 to 15 ns a position for Ints. That includes a `set` that changes a position between present and absent.
+`at`, `get` and `push` take constant time (amortized for `push`). The rest take at most linear time, about 1 to 15 ns a position for Ints. That includes a `set` that changes a position between present and absent, so to change many positions, build a new vector with `push`.
 
 ## What's proved
 - After `of`, `of_values`, `of_optionals`, `push` and `set`, each position holds the value or the reason that was put there, and the others are unchanged. `at`, `get` and `slots` give it back, and `get` is none only out of range. `values` and `reasons` hold the same, in order.
@@ -80,6 +80,6 @@ Most hold for any type of value and any reasons, including those that tie. These
 ## What's only tested
 - That `mean` is right to an F64's last place, once each value is converted to an F64. It's compared with exact arithmetic, for Ints, floats of every size and money.
 - That a NaN makes `sum` and `mean` NaN.
-- `==`, printing, the sizes in a `SizeMismatch` and the words of each failure.
+- `==`, printing, the sizes in a `SizeMismatch`, which of its two failures `first_present` gives, and the words of each failure.
 - That your function's failure reaches you unchanged.
 - Speed. test/long_columns.stet runs the main operations on five million positions.
