@@ -107,21 +107,36 @@ fn GapVec.with_counts<T, R, Answer>(self, take answer: Answer) -> Reduced<Answer
   claim accounts_for(result, self)
   claim identical(result.answer, old answer)
 
-  var left_out = Map<R, Int>()
-  for done, reason in @reasons {
-    invariant left_out.values().sum() == done
-    invariant every other: R {
-      (left_out.get(other) else 0) == @reasons[..done].count(each => each == other)
-    }
-
-    invariant identical(left_out.keys(), first_occurrences(@reasons[..done]))
-
-    left_out.increment(reason)
-  }
-
   proof packing_keeps_order(self)
   proof packing_keeps_counts(self, @size)
-  Reduced { answer, used: @values.size, left_out }
+  Reduced { answer, used: @values.size, left_out: count_reasons(@reasons) }
+}
+
+fn count_reasons<R: Reason>(reasons: [R]) -> Map<R, Int> {
+  claim lists_counts(result, reasons)
+
+  var counts = Map<R, Int>()
+  for done, reason in reasons {
+    invariant counts.values().sum() == done
+    invariant every other: R {
+      (counts.get(other) else 0) == reasons[..done].count(each => each == other)
+    }
+
+    invariant identical(counts.keys(), first_occurrences(reasons[..done]))
+
+    counts.increment(reason)
+  }
+
+  counts
+}
+
+// Just the reasons that occur are listed, in order of first occurrence, each with its count.
+pub spec fn lists_counts<R: Reason>(counts: Map<R, Int>, reasons: [R]) -> Bool {
+  counts.values().sum() == reasons.size
+    and identical(counts.keys(), first_occurrences(reasons))
+    and every reason: R {
+      (counts.get(reason) else 0) == reasons.count(each => each == reason)
+    }
 }
 
 // Each position is counted once: as used if it's present, and otherwise under its own reason. Only
