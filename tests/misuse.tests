@@ -1,5 +1,5 @@
 // What README.md says is checked at run time. A wrong answer here would be worse than the panic.
-import gapvec { GapVec, first_present }
+import gapvec { Enough, GapVec, first_present }
 import sim
 import tasks
 import ./helpers { Column, Why }
@@ -25,10 +25,23 @@ test "a negative limit on filling panics" {
   expect tasks.isolated(() => column.fill_forward(limit)) fails tasks.StopReport { .. }
 }
 
-test "a sum that overflows panics, and doesn't wrap" {
+test "a width below 1, a negative count or a percent outside 0 to 100 panics" {
   sim.allow_panics(1)
+  column = each(Column.new(), Column.of_values([5, 6]))
+  (width, least_count, least_percent) =
+    each((0, 0, 0), (-1, 0, 0), (1, -1, 0), (1, 0, -1), (1, 0, 101))
+  expect tasks.isolated(() => {
+    column.by_window(width).sum(Enough { least_count, least_percent, too_few: :skipped }, Int)
+  }) fails tasks.StopReport { .. }
+}
+
+test "a sum that overflows panics, and doesn't wrap" {
+  sim.allow_panics(2)
   column = GapVec<Int, Why>.of_values(each([Int.max_value(), 1], [Int.min_value(), -1]))
   expect tasks.isolated(() => column.sum(Int)) fails tasks.StopReport { .. }
+  expect tasks.isolated(
+    () => column.by_window(2).sum(Enough { too_few: :skipped }, Int)
+  ) fails tasks.StopReport { .. }
 }
 
 fn refusal(columns: [Column]) -> Text {

@@ -1,0 +1,82 @@
+// Summaries by group and by window, on worked examples.
+import gapvec { Enough, GapVec, PartCounts, Reason, Slot }
+
+table Cause | level: Int {
+  thin      | 0
+  missed    | 1
+  skipped   | 1
+  refused   | 2
+  broken    | 3
+}
+
+Cause is Reason {
+  fn priority(self) -> Int { @level }
+  fn is_fillable(self) -> Bool { self == :missed }
+}
+
+// Reads words such as "1 missed 3". One that names a cause is an absence.
+fn words(text: Str) -> GapVec<Text, Cause> {
+  GapVec.of(text.words().map(word => {
+    if Cause.from_name(word) is some(cause) {
+      Slot<Text, Cause>.absent(cause)
+    } else {
+      :present(word)
+    }
+  }))
+}
+
+fn ints(text: Str) -> GapVec<Int, Cause> {
+  words(text).map(word => word.to_int() else panic("{word} isn't a number"))
+}
+
+fn needing(count: Int = 0, percent: Int = 0) -> Enough<Cause> {
+  Enough { least_count: count, least_percent: percent, too_few: :thin }
+}
+
+// Writes counts in their order, which a Map's `==` would ignore.
+fn listed(counts: Map<Cause, Int>) -> Text {
+  counts.map((cause, count) => "{cause} {count}").join(", ")
+}
+
+fn described<Label: Owned + Shown>(parts: [PartCounts<Label, Cause>]) -> List<Text> {
+  parts.map(part => "{part.label}: {part.present} of {part.size} ({listed(part.left_out)})")
+}
+
+test "a window's share is of its full width, and reaching it exactly is enough" {
+  windows = ints("1 2 missed 3 4 missed broken 5 6 7").by_window(4)
+  (percent, expected) = each((50, "6 9 13"), (75, "6 broken thin"), (76, "missed broken thin"))
+  sums = windows.sum(needing(percent: percent), Int)
+  expect sums.answers == ints(expected)
+  expect described(sums.parts)
+    == ["0: 3 of 4 (missed 1)", "4: 2 of 4 (missed 1, broken 1)", "8: 2 of 2 ()"]
+}
+
+test "a part with no values has no sum, and the earliest reason wins a tie" {
+  windows = ints("skipped missed missed skipped").by_window(2)
+  too_few = each(Cause.thin, Cause.skipped)
+  expect windows.sum(Enough { too_few }, Int).answers == ints("skipped missed")
+  expect windows.sum(Enough { too_few: :refused }, Int).answers == ints("refused refused")
+}
+
+test "no width or count is too large" {
+  widest = ints("5 6").by_window(Int.max_value())
+  expect widest.sum(needing(), Int).answers == ints("11")
+  expect widest.sum(needing(percent: each(1, 100)), Int).answers == ints("thin")
+  expect widest.sum(needing(count: 2), Int).answers == ints("11")
+  expect widest.sum(needing(count: each(3, Int.max_value())), Int).answers == ints("thin")
+}
+
+test "an empty column has no windows" {
+  sums = ints("").by_window(each(1, 60, Int.max_value())).sum(needing(), Int)
+  expect sums.answers.size == 0 and sums.parts.is_empty()
+}
+
+test "a part's total may be too large for the values' own type" {
+  bytes = GapVec<u8, Cause>.of_values([200, 100])
+  expect bytes.by_window(2).sum(needing(), value => value).answers == ints("300")
+}
+
+test "a part without an answer isn't added up, so it can't overflow" {
+  column = ints("{Int.max_value()} 1 missed 1 2 3")
+  expect column.by_window(3).sum(needing(count: 3), Int).answers == ints("missed 6")
+}
