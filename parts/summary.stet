@@ -33,7 +33,17 @@ pub data Summary<Label: Owned, Answer: Owned, R: Reason> {
   parts: List<PartCounts<Label, R>>,
 }
 
-// Is like a vector's `sum`, for each part that has enough values.
+// Folds each part that has enough values, starting each from its own copy of `initial`.
+pub fn Split.fold<Label, T, R, Answer: Owned + Copy, E>(
+  self,
+  enough: Enough<R>,
+  initial: Answer,
+  step: fn(take Answer, T) -> Answer fails E,
+) -> Summary<Label, Answer, R> fails E {
+  @summarize(enough, vector => vector.fold(initial, step).answer)
+}
+
+// Is like a vector's `sum`, for each part that has enough values. So are `min`, `max` and `mean`.
 pub fn Split.sum<Label, T, R, N: Addable, E>(
   self,
   enough: Enough<R>,
@@ -41,6 +51,20 @@ pub fn Split.sum<Label, T, R, N: Addable, E>(
 ) -> Summary<Label, N, R> fails E {
   @summarize(enough, vector => vector.sum(term).answer)
 }
+
+pub fn Split.min<Label, T: Ordered + Copy, R>(self, enough: Enough<R>) -> Summary<Label, T, R> {
+  @summarize(enough, vector => vector.min().answer else part_had_no_values())
+}
+
+pub fn Split.max<Label, T: Ordered + Copy, R>(self, enough: Enough<R>) -> Summary<Label, T, R> {
+  @summarize(enough, vector => vector.max().answer else part_had_no_values())
+}
+
+pub fn Split.mean<Label, T: Number, R>(self, enough: Enough<R>) -> Summary<Label, F64, R> {
+  @summarize(enough, vector => vector.mean().answer else part_had_no_values())
+}
+
+fn part_had_no_values() -> never { panic("a part with enough values has at least one") }
 
 // Calls `reduce` with each part that has enough values, in order.
 fn Split.summarize<Label, T, R, Answer: Owned, E>(

@@ -1,8 +1,9 @@
 // The user's function is called once for each value, in order, and not again after it fails. Each
 // call that takes such a function has a case in `Operation`.
-import ./helpers { Cell, Column, Length, cells, values_of }
+import gapvec { Enough }
+import ./helpers { Cell, Column, Length, Why, cells, values_of }
 
-type Operation = map | and_then | zip_with | fold | sum
+type Operation = map | and_then | zip_with | fold | sum | fold_parts | sum_parts
 
 data Stopped {}
 
@@ -17,12 +18,15 @@ fn Recorder.record(edit self, value: u8) -> Int {
 }
 
 fn run(operation: Operation, column: Column, edit recorder: Recorder) {
+  any_value = Enough<Why> { too_few: :skipped }
   match operation {
     :map => _ = column.map(value => recorder.record(value))
     :and_then => _ = column.and_then<Int>(value => :present(recorder.record(value)))
     :zip_with => _ = column.zip_with(column, (value, _) => recorder.record(value))
     :fold => _ = column.fold(0, (_, value) => recorder.record(value))
     :sum => _ = column.sum(value => recorder.record(value))
+    :fold_parts => _ = column.by_window(3).fold(any_value, 0, (_, value) => recorder.record(value))
+    :sum_parts => _ = column.by_window(3).sum(any_value, value => recorder.record(value))
   }
 }
 

@@ -29,6 +29,8 @@ fn ints(text: Str) -> GapVec<Int, Cause> {
   words(text).map(word => word.to_int() else panic("{word} isn't a number"))
 }
 
+fn floats(text: Str) -> GapVec<F64, Cause> { ints(text).map(number => F64(number)) }
+
 fn needing(count: Int = 0, percent: Int = 0) -> Enough<Cause> {
   Enough { least_count: count, least_percent: percent, too_few: :thin }
 }
@@ -49,6 +51,25 @@ test "a window's share is of its full width, and reaching it exactly is enough" 
   expect sums.answers == ints(expected)
   expect described(sums.parts)
     == ["0: 3 of 4 (missed 1)", "4: 2 of 4 (missed 1, broken 1)", "8: 2 of 2 ()"]
+}
+
+test "a share isn't rounded" {
+  windows = ints("1 missed 3").by_window(3)
+  expect windows.max(needing(percent: 66)).answers == ints("3")
+  expect windows.max(needing(percent: 67)).answers == ints("missed")
+}
+
+test "answers can be filled and summarized again" {
+  minutes = ints("10 20 missed missed 30 50 broken missed")
+  means = minutes.by_window(2).mean(needing(percent: 100)).answers
+  expect means == floats("15 missed 40 broken")
+
+  filled = means.fill_forward(1)
+  expect filled == floats("15 15 40 broken")
+
+  least = filled.by_window(4).min(needing(percent: 75))
+  expect least.answers == floats("15")
+  expect described(least.parts) == ["0: 3 of 4 (broken 1)"]
 }
 
 test "a part with no values has no sum, and the earliest reason wins a tie" {
@@ -79,4 +100,24 @@ test "a part's total may be too large for the values' own type" {
 test "a part without an answer isn't added up, so it can't overflow" {
   column = ints("{Int.max_value()} 1 missed 1 2 3")
   expect column.by_window(3).sum(needing(count: 3), Int).answers == ints("missed 6")
+}
+
+test "a NaN is a value, and only touches its own part" {
+  windows = GapVec<F64, Cause>.of_values([1.0, 0.0 / 0.0, 3.0, 3.0]).by_window(2)
+  whole = needing(percent: 100)
+  for summary in [windows.min(whole), windows.max(whole), windows.mean(whole)] {
+    expect summary.answers.values[0].is_nan() and summary.answers.values[1] == 3.0
+  }
+}
+
+type Usd = Decimal(2)
+
+test "money and text can be summarized too" {
+  balances = GapVec<Usd, Cause>.of_values([1.50, -2.25, 4.00]).by_window(2)
+  expect balances.sum(needing(), balance => balance).answers.values == [-0.75, 4.00]
+  expect balances.mean(needing()).answers.values == [-0.375, 4.0]
+
+  names = words("Bo Ann refused Cyril").by_window(2)
+  expect names.min(needing()).answers == words("Ann Cyril")
+  expect names.max(needing(count: 2)).answers == words("Bo refused")
 }
