@@ -8,7 +8,7 @@ pub type Percent = Int where 0 <= it <= 100
 pub data Enough<R: Reason> {
   least_count: LeastCount = 0,
 
-  // This is a share of a window's full width.
+  // This is a share of a group's positions, or of a window's full width even if it's shorter.
   least_percent: Percent = 0,
 
   // Why a part has no answer, if this outranks all of the part's own absences.
@@ -31,6 +31,9 @@ pub data Summary<Label: Owned, Answer: Owned, R: Reason> {
   // These have one entry for each part, in the same order.
   answers: GapVec<Answer, R>,
   parts: List<PartCounts<Label, R>>,
+
+  // How many positions joined no part for each reason that occurs, in order of first occurrence.
+  unplaced: Map<R, Int>,
 }
 
 // Folds each part that has enough values, starting each from its own copy of `initial`.
@@ -75,7 +78,7 @@ fn Split.summarize<Label, T, R, Answer: Owned, E>(
   var answers = GapVec<Answer, R>.new()
   for part in @parts {
     answers.push(
-      if enough.is_met(part.vector.values.size, @width) {
+      if enough.is_met(part.vector.values.size, @width else part.vector.size) {
         :present(reduce(part.vector))
       } else {
         :absent(strongest_reason(part.vector.reasons, enough.too_few))
@@ -83,7 +86,7 @@ fn Split.summarize<Label, T, R, Answer: Owned, E>(
     )
   }
 
-  Summary { answers, parts: @parts.map(part => part.counts()) }
+  Summary { answers, parts: @parts.map(part => part.counts()), unplaced: @unplaced }
 }
 
 fn Enough.is_met(self, present: Size, out_of: Int) -> Bool {

@@ -1,5 +1,5 @@
 // Summaries by group and by window, on worked examples.
-import gapvec { Enough, GapVec, PartCounts, Reason, Slot }
+import gapvec { Enough, GapVec, PartCounts, Reason, SizeMismatch, Slot }
 
 table Cause | level: Int {
   thin      | 0
@@ -42,6 +42,57 @@ fn listed(counts: Map<Cause, Int>) -> Text {
 
 fn described<Label: Owned + Shown>(parts: [PartCounts<Label, Cause>]) -> List<Text> {
   parts.map(part => "{part.label}: {part.present} of {part.size} ({listed(part.left_out)})")
+}
+
+test "means by region, with counts that don't depend on what's enough" {
+  income = ints("100 refused 300 50 refused 70 skipped skipped")
+  region = words("south north south skipped skipped north missed east")
+  (count, expected) =
+    each((0, "200 70 skipped"), (2, "200 refused skipped"), (3, "thin refused skipped"))
+  means = income.by_group(region).mean(needing(count))
+  expect means.answers == floats(expected)
+  expect described(means.parts)
+    == ["south: 2 of 2 ()", "north: 1 of 2 (refused 1)", "east: 0 of 1 (skipped 1)"]
+  expect listed(means.unplaced) == "skipped 2, refused 1"
+}
+
+data Stopped {}
+
+// Appends each value to a list that starts as [0], and records each call of the step.
+fn collect(
+  percent: Int,
+  edit calls: List<Int>,
+  failing_value: Int? = none,
+) -> List<Slot<List<Int>, Cause>> {
+  groups = ints("1 2 3 4 broken 6").by_group(words("a b a refused b a"))
+  groups.fold<List<Int>>(needing(percent: percent), [0], (so_far, value) => {
+    calls.push(value)
+    if value == failing_value { fail Stopped {} }
+    so_far + [value]
+  }).answers.slots()
+}
+
+test "a fold starts afresh in each part, and goes part after part" {
+  var calls = List<Int>()
+  expect collect(0, edit calls) == [:present([0, 1, 3, 6]), :present([0, 2])]
+  expect calls == [1, 3, 6, 2]
+}
+
+test "a fold's step isn't called for a part without an answer" {
+  var calls = List<Int>()
+  expect collect(100, edit calls) == [:present([0, 1, 3, 6]), :absent(:broken)]
+  expect calls == [1, 3, 6]
+}
+
+test "a step's failure reaches the caller, and ends the calls" {
+  var calls = List<Int>()
+  expect collect(0, edit calls, failing_value: 3) fails Stopped {}
+  expect calls == [1, 3]
+}
+
+test "there has to be a key for each position" {
+  expect ints("5 6").by_group(ints("1 2 3")) fails SizeMismatch { expected: 2, found: 3 }
+  expect ints("5 6").by_group(ints("1")) fails SizeMismatch { expected: 2, found: 1 }
 }
 
 test "a window's share is of its full width, and reaching it exactly is enough" {
@@ -87,9 +138,17 @@ test "no width or count is too large" {
   expect widest.sum(needing(count: each(3, Int.max_value())), Int).answers == ints("thin")
 }
 
-test "an empty column has no windows" {
-  sums = ints("").by_window(each(1, 60, Int.max_value())).sum(needing(), Int)
-  expect sums.answers.size == 0 and sums.parts.is_empty()
+test "an empty column has no parts, and nothing unplaced" {
+  empty = ints("")
+  for split in [
+    empty.by_group(empty),
+    empty.by_window(1),
+    empty.by_window(60),
+    empty.by_window(Int.max_value()),
+  ] {
+    sums = split.sum(needing(), Int)
+    expect sums.answers.size == 0 and sums.parts.is_empty() and sums.unplaced.is_empty()
+  }
 }
 
 test "a part's total may be too large for the values' own type" {
