@@ -1,8 +1,10 @@
 // This file is only here for its proofs, and the package's users can't import it. It has the
 // rules that are about several calls, or about a particular function that's passed in.
-part proofs/any_types, proofs/calls, proofs/no_panics, proofs/user_claims
+part proofs/any_types, proofs/calls, proofs/no_panics, proofs/user_claims, proofs/summaries
 
-import ./gapvec { GapVec, Reason, Reduced, SizeMismatch, Slot, is_gap, surviving_reason }
+import ./gapvec {
+  Enough, GapVec, Reason, Reduced, SizeMismatch, Slot, Split, Summary, is_gap, surviving_reason,
+}
 
 // A reason that can have any priority, and may be fillable or not.
 pub data AnyReason { id: Int, level: Int, fillable: Bool }

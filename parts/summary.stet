@@ -43,6 +43,8 @@ pub fn Split.fold<Label, T, R, Answer: Owned + Copy, E>(
   initial: Answer,
   step: fn(take Answer, T) -> Answer fails E,
 ) -> Summary<Label, Answer, R> fails E {
+  claim if succeeds { reports_on(result, self, enough) }
+
   @summarize(enough, vector => vector.fold(initial, step).answer)
 }
 
@@ -52,18 +54,40 @@ pub fn Split.sum<Label, T, R, N: Addable, E>(
   enough: Enough<R>,
   term: fn(T) -> N fails E,
 ) -> Summary<Label, N, R> fails E {
+  claim if succeeds { reports_on(result, self, enough) }
+  claim if succeeds {
+    every index, slot in result.answers.contents() {
+      if slot is :present(answer) { identical(answer, @parts[index].vector.sum(term).answer) }
+    }
+  }
+
   @summarize(enough, vector => vector.sum(term).answer)
 }
 
 pub fn Split.min<Label, T: Ordered + Copy, R>(self, enough: Enough<R>) -> Summary<Label, T, R> {
+  claim reports_on(result, self, enough)
+  claim every index, slot in result.answers.contents() {
+    if slot is :present(answer) { identical(some(answer), @parts[index].vector.min().answer) }
+  }
+
   @summarize(enough, vector => vector.min().answer else part_had_no_values())
 }
 
 pub fn Split.max<Label, T: Ordered + Copy, R>(self, enough: Enough<R>) -> Summary<Label, T, R> {
+  claim reports_on(result, self, enough)
+  claim every index, slot in result.answers.contents() {
+    if slot is :present(answer) { identical(some(answer), @parts[index].vector.max().answer) }
+  }
+
   @summarize(enough, vector => vector.max().answer else part_had_no_values())
 }
 
 pub fn Split.mean<Label, T: Number, R>(self, enough: Enough<R>) -> Summary<Label, F64, R> {
+  claim reports_on(result, self, enough)
+  claim every index, slot in result.answers.contents() {
+    if slot is :present(answer) { identical(some(answer), @parts[index].vector.mean().answer) }
+  }
+
   @summarize(enough, vector => vector.mean().answer else part_had_no_values())
 }
 
@@ -75,8 +99,29 @@ fn Split.summarize<Label, T, R, Answer: Owned, E>(
   enough: Enough<R>,
   reduce: fn(GapVec<T, R>) -> Answer fails E,
 ) -> Summary<Label, Answer, R> fails E {
+  claim if succeeds { reports_on(result, self, enough) }
+  claim if succeeds {
+    every index, slot in result.answers.contents() {
+      if slot is :present(answer) {
+        reduce(@parts[index].vector) returns made and identical(answer, made)
+      }
+    }
+  }
+
   var answers = GapVec<Answer, R>.new()
-  for part in @parts {
+  for done, part in @parts {
+    invariant answers.size == done
+    invariant every index, slot in answers.contents() {
+      follows_answer_rule(slot, @parts[index].vector, @width, enough)
+    }
+
+    invariant every index, slot in answers.contents() {
+      if slot is :present(answer) {
+        reduce(@parts[index].vector) returns made and identical(answer, made)
+      }
+    }
+
+    proof packing_keeps_order(part.vector)
     answers.push(
       if enough.is_met(part.vector.values.size, @width else part.vector.size) {
         :present(reduce(part.vector))
@@ -96,16 +141,93 @@ fn Enough.is_met(self, present: Size, out_of: Int) -> Bool {
 
 // Returns the reason with the highest priority. The earliest wins a tie, and `last` comes last.
 fn strongest_reason<R: Reason>(reasons: [R], last: R) -> R {
+  claim is_strongest(result, reasons + [last])
+
+  spec all = reasons + [last]
   var strongest = last
-  for reason in reverse reasons { strongest = surviving_reason(reason, strongest) }
+  spec var source = reasons.size
+  for at, reason in reverse reasons {
+    invariant at <= source < all.size and identical(strongest, all[source])
+    invariant every other in at..all.size { all[other].priority() <= strongest.priority() }
+    invariant every other in at..source { all[other].priority() < strongest.priority() }
+
+    spec source = if reason.priority() >= strongest.priority() { at } else { source }
+    strongest = surviving_reason(reason, strongest)
+  }
+
   strongest
 }
 
 fn Part.counts<Label: Copy, T, R>(self) -> PartCounts<Label, R> {
+  claim describes(result, self)
+
+  proof packing_keeps_order(@vector)
   PartCounts {
     label: @label,
     size: @vector.size,
     present: @vector.values.size,
     left_out: count_reasons(@vector.reasons),
+  }
+}
+
+// This is all that a summary promises, apart from what its answers are.
+pub spec fn reports_on<Label: Owned + Copy, Answer: Owned, T: Owned, R: Reason>(
+  summary: Summary<Label, Answer, R>,
+  split: Split<Label, T, R>,
+  enough: Enough<R>,
+) -> Bool {
+  summary.answers.size == summary.parts.size == split.parts.size
+    and identical(summary.unplaced, split.unplaced)
+    and every index, part in split.parts {
+      describes(summary.parts[index], part)
+        and follows_answer_rule(summary.answers.contents()[index], part.vector, split.width, enough)
+    }
+}
+
+pub spec fn describes<Label: Owned, T: Owned, R: Reason>(
+  counts: PartCounts<Label, R>,
+  part: Part<Label, T, R>,
+) -> Bool {
+  identical(counts.label, part.label)
+    and counts.size == part.vector.size
+    and counts.present == part.vector.present_values().size
+    and lists_counts(counts.left_out, part.vector.absent_reasons())
+}
+
+// A part has an answer just when it has enough values, and otherwise shows its strongest reason.
+pub spec fn follows_answer_rule<Answer, T: Owned, R: Reason>(
+  slot: Slot<Answer, R>,
+  vector: GapVec<T, R>,
+  width: Int?,
+  enough: Enough<R>,
+) -> Bool {
+  match slot {
+    :present(_) => has_enough(vector, width, enough)
+    :absent(reason) => {
+      not has_enough(vector, width, enough)
+        and is_strongest(reason, vector.absent_reasons() + [enough.too_few])
+    }
+  }
+}
+
+pub spec fn has_enough<T: Owned, R: Reason>(
+  vector: GapVec<T, R>,
+  width: Int?,
+  enough: Enough<R>,
+) -> Bool {
+  count = vector.present_values().size
+  count > 0
+    and count >= enough.least_count
+    and 100 * count >= enough.least_percent * (width else vector.size)
+}
+
+// The reason is one of these. None of them outranks it, and it outranks all that come before it.
+pub spec fn is_strongest<R: Reason>(reason: R, reasons: [R]) -> Bool {
+  opaque
+
+  any source in 0..reasons.size {
+    identical(reason, reasons[source])
+      and (every other in 0..reasons.size { reasons[other].priority() <= reason.priority() })
+      and every earlier in 0..source { reasons[earlier].priority() < reason.priority() }
   }
 }

@@ -77,3 +77,34 @@ pub fn any_extremes<T: Owned + Ordered + Copy, R: Reason>(vector: GapVec<T, R>) 
 }
 
 pub fn any_mean<T: Number, R: Reason>(vector: GapVec<T, R>) -> F64? { vector.mean().answer }
+
+pub fn any_fold_of_parts<Label: Owned + Copy, T: Owned, R: Reason, Answer: Owned + Copy, E>(
+  split: Split<Label, T, R>,
+  enough: Enough<R>,
+  initial: Answer,
+  step: fn(take Answer, T) -> Answer fails E,
+) -> Summary<Label, Answer, R> fails E {
+  split.fold(enough, initial, step)
+}
+
+pub fn any_sum_of_parts<Label: Owned + Copy, T: Owned, R: Reason, N: Addable, E>(
+  split: Split<Label, T, R>,
+  enough: Enough<R>,
+  term: fn(T) -> N fails E,
+) -> Summary<Label, N, R> fails E {
+  split.sum(enough, term)
+}
+
+pub fn any_extremes_of_parts<Label: Owned + Copy, T: Owned + Ordered + Copy, R: Reason>(
+  split: Split<Label, T, R>,
+  enough: Enough<R>,
+) -> (Summary<Label, T, R>, Summary<Label, T, R>) {
+  (split.min(enough), split.max(enough))
+}
+
+pub fn any_mean_of_parts<Label: Owned + Copy, T: Number, R: Reason>(
+  split: Split<Label, T, R>,
+  enough: Enough<R>,
+) -> Summary<Label, F64, R> {
+  split.mean(enough)
+}

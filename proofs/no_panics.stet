@@ -78,3 +78,14 @@ pub fn reducing_ends(column: Column) {
   _ = column.max()
   _ = column.mean()
 }
+
+pub fn summarizing_ends(split: Split<Int, Int, AnyReason>, enough: Enough<AnyReason>) {
+  claim never panics
+  claim terminates
+
+  _ = split.fold(enough, 0, (_, value) => value)
+  _ = split.sum(enough, i128)
+  _ = split.min(enough)
+  _ = split.max(enough)
+  _ = split.mean(enough)
+}

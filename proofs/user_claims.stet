@@ -78,3 +78,20 @@ pub fn positions_multiplied(column: Column) -> Int {
 
   column.fold(1, (product, value) => product * value).used
 }
+
+pub fn totals_of_doubles(split: Split<Int, Int, AnyReason>, enough: Enough<AnyReason>) -> Column {
+  claim result.size == split.parts.size
+  claim every index, slot in result.contents() {
+    if slot is :present(total) {
+      total == split.parts[index].vector.present_values().sum(value => value * 2)
+    }
+  }
+
+  split.sum(enough, value => value * 2).answers
+}
+
+pub fn products(split: Split<Int, Int, AnyReason>, enough: Enough<AnyReason>) -> Column {
+  claim result.size == split.parts.size
+
+  split.fold(enough, 1, (product, value) => product * value).answers
+}
