@@ -154,11 +154,11 @@ pub spec fn accounts_for<Answer, T: Owned, R: Reason>(
     }
 }
 
-// The reasons, without any that has come before.
-pub spec fn first_occurrences<R: Reason>(reasons: [R]) -> [R] {
-  if reasons.size == 0 { return [] }
-  before = first_occurrences(reasons[..reasons.size - 1])
-  last = reasons[reasons.size - 1]
+// The items, without any that has come before.
+pub spec fn first_occurrences<K: Key>(items: [K]) -> [K] {
+  if items.size == 0 { return [] }
+  before = first_occurrences(items[..items.size - 1])
+  last = items[items.size - 1]
   if before.has(last) { before } else { before + [last] }
 }
 

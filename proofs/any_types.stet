@@ -108,3 +108,12 @@ pub fn any_mean_of_parts<Label: Owned + Copy, T: Number, R: Reason>(
 ) -> Summary<Label, F64, R> {
   split.mean(enough)
 }
+
+pub fn any_split<T: Owned + Copy, K: Owned + Copy + Key, R: Reason>(
+  vector: GapVec<T, R>,
+  keys: GapVec<K, R>,
+  width: gapvec.Width,
+) {
+  _ = vector.by_window(width)
+  _ = vector.by_group(keys)
+}

@@ -89,3 +89,13 @@ pub fn summarizing_ends(split: Split<Int, Int, AnyReason>, enough: Enough<AnyRea
   _ = split.max(enough)
   _ = split.mean(enough)
 }
+
+pub fn splitting_ends(column: Column, keys: Column, width: Int) {
+  require width >= 1
+
+  claim never panics
+  claim terminates
+
+  _ = column.by_window(width)
+  _ = column.by_group(keys)
+}

@@ -23,3 +23,28 @@ pub fn summary_hides_nothing(
 
   split.min(enough)
 }
+
+// The numbers that a user would print add up to all of the split's positions, which `by_group` and
+// `by_window` claim to be the column's size. This holds for each of the five reductions.
+pub proof fn every_position_is_counted<Label: Owned + Copy, Answer: Owned, T: Owned, R: Reason>(
+  summary: Summary<Label, Answer, R>,
+  split: Split<Label, T, R>,
+  enough: Enough<R>,
+) {
+  require gapvec.reports_on(summary, split, enough)
+
+  claim summary.parts.sum(part => part.present + part.left_out.values().sum())
+      + summary.unplaced.values().sum()
+    == split.position_count()
+
+  prove every index, part in summary.parts {
+    part.present + part.left_out.values().sum() == split.parts[index].vector.size
+  } by {
+    gapvec.packing_keeps_order(split.parts[index].vector)
+  }
+
+  prove every count in 0..=split.parts.size {
+    summary.parts[..count].sum(part => part.present + part.left_out.values().sum())
+      == split.parts[..count].sum(part => part.vector.size)
+  }
+}
