@@ -44,6 +44,13 @@ pub fn Split.fold<Label, T, R, Answer: Owned + Copy, E>(
   step: fn(take Answer, T) -> Answer fails E,
 ) -> Summary<Label, Answer, R> fails E {
   claim if succeeds { reports_on(result, self, enough) }
+  claim if succeeds {
+    every index, slot in result.answers.contents() {
+      if slot is :present(answer) {
+        identical(answer, @parts[index].vector.fold(initial, step).answer)
+      }
+    }
+  }
 
   @summarize(enough, vector => vector.fold(initial, step).answer)
 }

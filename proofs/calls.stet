@@ -114,3 +114,55 @@ pub fn fold_collects(column: Column, start: [Int]) -> List<Int> {
     so_far + [value]
   }).answer
 }
+
+pub fn calls_of_fold_of_parts(
+  split: Split<Int, Int, AnyReason>,
+  enough: Enough<AnyReason>,
+  failing_call: Size,
+) -> CallLog {
+  claim result.shows(answered_values(split, enough), failing_call)
+
+  var seen = List<Int>()
+  _ = split.fold(enough, 0, (_, value) => {
+    invariant seen.size <= failing_call
+
+    record(edit seen, value, failing_call)
+  }) catch Stopped {} {
+    return CallLog { seen, has_failed: true }
+  }
+
+  CallLog { seen, has_failed: false }
+}
+
+pub fn calls_of_sum_of_parts(
+  split: Split<Int, Int, AnyReason>,
+  enough: Enough<AnyReason>,
+  failing_call: Size,
+) -> CallLog {
+  claim result.shows(answered_values(split, enough), failing_call)
+
+  var seen = List<Int>()
+  _ = split.sum(enough, value => {
+    invariant seen.size <= failing_call
+
+    record(edit seen, value, failing_call)
+  }) catch Stopped {} {
+    return CallLog { seen, has_failed: true }
+  }
+
+  CallLog { seen, has_failed: false }
+}
+
+// The values of the parts that have enough of them, part after part.
+spec fn answered_values(split: Split<Int, Int, AnyReason>, enough: Enough<AnyReason>) -> [Int] {
+  split.parts.flat_map(part => {
+    count = part.vector.values.size
+    if count > 0
+        and count >= enough.least_count
+        and 100 * count >= enough.least_percent * (split.width else part.vector.size) {
+      part.vector.values
+    } else {
+      []
+    }
+  })
+}
