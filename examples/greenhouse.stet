@@ -1,12 +1,14 @@
 // Cleans up a morning of temperatures from a greenhouse's two probes.
 //
 // `stet prove` also proves this program by itself, and prints "Not proved" for the proof steps of
-// any function that it doesn't call, though proved.stet covers them. So keep its call of `set`.
-import gapvec { GapVec, Reason, Slot, first_present }
+// any function that it doesn't call, though proved.stet covers them. So keep its calls of `set`,
+// `by_window` and `by_group`.
+import gapvec { Enough, GapVec, Reason, Slot, first_present }
 
 // A missed radio packet says nothing about the air, so the last reading can stand in for it. The
-// other two need a person to look, and mustn't be papered over.
+// others need a person to look, and mustn't be papered over.
 table Fault   | urgency: Int | may_fill: Bool {
+  too_few     | 0            | false
   missed      | 1            | true
   implausible | 2            | false
   broken      | 3            | false
@@ -59,4 +61,15 @@ fn main() {
   }
 
   for fault, count in mean.left_out { Console.print("  left out as {fault}: {count}") }
+
+  // The probes report every 15 minutes, and a summary needs three readings in four.
+  enough = Enough<Fault> { least_percent: 75, too_few: :too_few }
+  Console.print("hourly    {filled.by_window(4).mean(enough).answers}")
+
+  vents = GapVec<Text, Fault>.of_values(List.filled(5, "shut") + List.filled(7, "open"))
+  peaks = filled.by_group(vents).max(enough)
+  Console.print("peaks     {peaks.answers}")
+  for part in peaks.parts {
+    Console.print("  vents {part.label}: {part.present} of {part.size} readings")
+  }
 }

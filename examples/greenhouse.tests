@@ -12,5 +12,9 @@ test "the demo fills the short radio gap, and none that holds a fault" {
     "  left out as implausible: 1",
     "  left out as broken: 2",
     "  left out as missed: 1",
+    "hourly    [19.75, <broken>, <broken>]",
+    "peaks     [21, <broken>]",
+    "  vents shut: 5 of 5 readings",
+    "  vents open: 3 of 7 readings",
   ]
 }
