@@ -29,7 +29,7 @@ fn main() {
 }
 ```
 
-examples/greenhouse.stet is a longer demo, which merges two probes. Run it with `stet run examples/greenhouse.stet`.
+examples/greenhouse.stet is a longer demo, which merges two probes and summarizes them. Run it with `stet run examples/greenhouse.stet`.
 
 ## Calls
 A `Slot` is what one position holds: `:present(value)` or `:absent(reason)`. A reason can be any type that could be a Map's key, such as `broken(code)`.
@@ -48,12 +48,59 @@ A `Slot` is what one position holds: `:present(value)` or `:absent(reason)`. A r
 | `presence_mask()`, `reason_mask(reason)` | Make a mask of what's present, or of what's absent for one reason. |
 | `gapvec.both(a, b)`, `gapvec.either(a, b)`, `gapvec.negated(a)` | Three-valued and, or and not. False and unknown is false, and true or unknown is true. |
 | `fold(initial, step)`, `sum(term)`, `min()`, `max()`, `mean()` | Return the `answer`, how many values were `used`, and how many were `left_out` for each reason. |
+| `by_group(keys)`, `by_window(width)` | Split the vector into parts, to get any of those five for every part at once. See below. |
 
 A `Mask` is a vector of Bools whose absences are its unknowns, so `map` and `zip_with` make one. Calls that take several vectors fail with `SizeMismatch` if their sizes differ. A failure of your own function passes through to you. `sum` panics if its total overflows, so for huge integers write `sum(i128)`. Floats are added in the term's type, so for F32s write `sum(F64)`. `mean` doesn't take a type that has a `where`, such as a rating from 1 to 5, so write `map(Int).mean()`.
 
 **Fill a growing column afresh from its raw readings each time.** A gap at the end is filled, and a filled position is an ordinary value from then on. So if you push onto a filled vector and fill it again, the limit starts over, and a dead probe's last value can be carried forever.
 
 `at`, `get` and `push` take constant time (amortized for `push`). The rest take at most linear time, about 1 to 15 ns a position for Ints. That includes a `set` that changes a position between present and absent, so to change many positions, build a new vector with `push`.
+
+## Summaries by group and by window
+Split a column, and then reduce the split, saying how many values are enough:
+
+```stet
+import lab/gapvec { Enough, GapVec, Reason }
+
+type Fault = thin | missed
+
+Fault is Reason {
+  fn priority(self) -> Int { if self == :thin { 0 } else { 1 } }
+  fn is_fillable(self) -> Bool { self == :missed }
+}
+
+fn main() {
+  probe = GapVec<Int, Fault>.of_optionals([18, 20, none, 23, 25], :missed)
+  pairs = probe.by_window(2).mean(Enough { least_percent: 75, too_few: :thin })
+  Console.print("{pairs.answers}")  // [19, <missed>, <thin>]
+
+  room = GapVec<Text, Fault>.of_optionals(["hall", "shed", "hall", "hall", none], :missed)
+  peaks = probe.by_group(room).max(Enough { least_count: 2, too_few: :thin })
+  Console.print("{peaks.answers}")  // [23, <thin>]
+  for part in peaks.parts {
+    Console.print("{part.label}: {part.present} of {part.size}")  // hall: 2 of 3, then shed: 1 of 1
+  }
+
+  Console.print("{peaks.unplaced.get(:missed) else 0} had no room")  // 1 had no room
+}
+```
+
+| Call | What it does |
+|-|-|
+| `by_group(keys)` | Makes a part for each distinct present key, in order of first occurrence, labeled by that key. A position whose key is absent is unplaced, under the key's reason, or its own if it's absent for one that's at least as strong. |
+| `by_window(width)` | Makes consecutive parts of that width, each labeled by its first position. The last may be shorter. |
+| `fold(enough, initial, step)`, `sum(enough, term)`, `min(enough)`, `max(enough)`, `mean(enough)` | Reduce each part of a split that has enough values, and return a `Summary`. Your function is called for those parts' values alone, part after part. |
+
+A part has enough values if it has at least one, and reaches both `least_count` and `least_percent`, which are 0 unless you give them. The percent is of a group's positions, or of a window's full width even if it's the short last one. Nothing is rounded, and a filled position counts as a value.
+
+A `Summary` has:
+- `answers`, an ordinary vector with one position for each part, which you can fill, mask and split again. A part without an answer is absent for the strongest of its own reasons and `too_few`. The earliest wins a tie, and `too_few` comes last.
+- `parts`, with each part's `label`, its `size`, how many of its positions are `present`, and how many were `left_out` for each reason.
+- `unplaced`, which counts by reason the positions that joined no part.
+
+A key can be any type that could be a Map's key, so round floats with `map` first. A summary of answers counts those answers and not the readings behind them, so in a mean of hourly means each hour weighs the same.
+
+A split holds a copy of the column, so its values have to be `Copy`, and you can make several summaries from one. Time and memory are linear. Five million Ints take about 0.1 s in windows of 60, and 0.5 s in a million groups. With a part for every position they take 1 to 2 s, and about 300 bytes a part.
 
 ## What's proved
 - After `of`, `of_values`, `of_optionals`, `push` and `set`, each position holds the value or the reason that was put there, and the others are unchanged. `at`, `get` and `slots` give it back, and `get` is none only out of range. `values` and `reasons` hold the same, in order.
@@ -66,22 +113,25 @@ A `Mask` is a vector of Bools whose absences are its unknowns, so `map` and `zip
 - `first_present` takes the earliest value, and leaves a hole only where every vector has one.
 - A reduction counts each position once: as used if it's present, and otherwise under its own reason. `left_out` lists just the reasons that occur, in order of first occurrence, and `used` plus `left_out_total()` is the size.
 - `sum` adds up the terms of the present values, and `fold` hands each step's answer to the next. `min` and `max` are a least and a greatest present value, or a NaN if there's one. `mean` depends on the present values alone, though its arithmetic is only tested. Those three are none only if no value is present.
+- `by_window` and `by_group` make just the parts described above, each with its own positions in order, and `by_group` fails just when the sizes differ. A summary counts every position once: as a value of its part, under its own reason in its part, or as unplaced under the reason that survives.
+- A part has an answer just when it has enough values, and it's the answer that the same reduction gives on that part alone. A part without one shows the strongest of its own reasons and `too_few`, the earliest in a tie, so never a weaker one than its own.
+- A split's `fold` and `sum` call your function once for each value of each part that has an answer, part after part, and for nothing else. After it fails it isn't called again, and the call fails too.
 - These calls end, and don't panic, apart from the checks at run time below and your own function's panics.
 
 ### Where the proofs stop
 Most hold for any type of value and any reasons, including those that tie. These are narrower:
 - The calls of your function are proved on vectors of Ints, for a function that records them and may fail on any one. `fold`'s answer is proved for a step that collects the values in a list. See proofs/calls.stet.
-- The results of `map`, `and_then`, `zip_with` and `sum` are proved for functions that change nothing and use no ports, and `sum`'s only for one that can't fail.
+- The results of `map`, `and_then`, `zip_with` and `sum` are proved for functions that change nothing and use no ports, and `sum`'s only for one that can't fail. The same limits hold for the answers of a split's `fold` and `sum`.
 - Ending without a panic is proved on vectors of Ints, with one sample function for each call and an i128 total for `sum`. It leaves out `left_out_total`, `==` and printing, and running out of memory. See proofs/no_panics.stet.
 
 `stet prove --list-claims` mostly names the types of the demo, which is proved first. `stet prove gapvec.stet --list-claims` shows the general proofs, as "at a sample type".
 
 ## What's checked at run time
-`at` and `set` panic on a position that's out of range, `fill_forward` panics on a negative limit, and `sum` panics if its running total overflows. Tests check that they do.
+`at` and `set` panic on a position that's out of range, `fill_forward` panics on a negative limit, and `sum` panics if its running total overflows. So do a width below 1, a negative `least_count` and a `least_percent` outside 0 to 100. Tests check that they do.
 
 ## What's only tested
 - That `mean` is right to an F64's last place, once each value is converted to an F64. It's compared with exact arithmetic, for Ints, floats of every size and money.
 - That a NaN makes `sum` and `mean` NaN.
 - `==`, printing, the sizes in a `SizeMismatch`, which of its two failures `first_present` gives, and the words of each failure.
 - That your function's failure reaches you unchanged.
-- Speed. test/long_columns.stet runs the main operations on five million positions.
+- Speed. test/long_columns.stet runs the main operations on five million positions, and test/many_parts.stet the summaries. Memory was measured by hand.
