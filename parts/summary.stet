@@ -122,6 +122,7 @@ fn Split.summarize<Label, T, R, Answer: Owned, E>(
       follows_answer_rule(slot, @parts[index].vector, @width, enough)
     }
 
+    // This keeps the search short in users' programs, which prove it again for their functions.
     invariant every index, slot in answers.contents() {
       if slot is :present(answer) {
         reduce(@parts[index].vector) returns made and identical(answer, made)
@@ -154,9 +155,11 @@ fn strongest_reason<R: Reason>(reasons: [R], last: R) -> R {
   var strongest = last
   spec var source = reasons.size
   for at, reason in reverse reasons {
-    invariant at <= source < all.size and identical(strongest, all[source])
-    invariant every other in at..all.size { all[other].priority() <= strongest.priority() }
-    invariant every other in at..source { all[other].priority() < strongest.priority() }
+    // Of the reasons from `at` on, the one at `source` is the earliest that none outranks.
+    invariant at <= source < all.size
+      and identical(strongest, all[source])
+      and (every other in at..all.size { all[other].priority() <= strongest.priority() })
+      and every other in at..source { all[other].priority() < strongest.priority() }
 
     spec source = if reason.priority() >= strongest.priority() { at } else { source }
     strongest = surviving_reason(reason, strongest)

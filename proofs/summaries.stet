@@ -42,9 +42,4 @@ pub proof fn every_position_is_counted<Label: Owned + Copy, Answer: Owned, T: Ow
   } by {
     gapvec.packing_keeps_order(split.parts[index].vector)
   }
-
-  prove every count in 0..=split.parts.size {
-    summary.parts[..count].sum(part => part.present + part.left_out.values().sum())
-      == split.parts[..count].sum(part => part.vector.size)
-  }
 }
