@@ -134,4 +134,4 @@ Most hold for any type of value and any reasons, including those that tie. These
 - That a NaN makes `sum` and `mean` NaN.
 - `==`, printing, the sizes in a `SizeMismatch`, which of its two failures `first_present` gives, and the words of each failure.
 - That your function's failure reaches you unchanged.
-- Speed. test/long_columns.stet runs the main operations on five million positions, and test/many_parts.stet the summaries. Memory was measured by hand.
+- Speed. test/long_columns.stet runs the main operations on five million positions, in up to as many parts. Memory was measured by hand.

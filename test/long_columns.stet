@@ -1,6 +1,8 @@
 // Runs each operation on millions of positions, where one that took quadratic time wouldn't finish.
 // It checks the answers, and prints how long each took.
-import gapvec { GapVec, Reason, Slot, both, first_present, negated }
+part many_parts
+
+import gapvec { Enough, GapVec, Reason, Slot, both, first_present, negated }
 
 const rounds = 1_000_000
 
@@ -22,7 +24,7 @@ fn repeated(pattern: [Cell]) -> Column { Column.of(pattern.repeat(rounds)) }
 fn timed<T, E>(name: Str, work: fn() -> T fails E) -> T fails E {
   start = Clock.monotonic()
   answer = work()
-  Console.print("{name.pad_end(16)}{Clock.monotonic() - start}")
+  Console.print("{name.pad_end(20)}{Clock.monotonic() - start}")
   answer
 }
 
@@ -63,9 +65,19 @@ fn main() {
   times = repeated([:present(now + 1), missed, :present(now + 3), :present(now + 2), broken])
   check("mean", timed("mean", () => times.mean()).answer == F64(now + 2))
 
+  any_value = Enough<Fault> { too_few: :missed }
+  windows = timed("by_window", () => a.by_window(5).sum(any_value, Int))
+  check("by_window", windows.answers.values == List.filled(rounds, 4))
+
+  groups = timed("by_group", () => a.by_group(b).sum(any_value, Int))
+  check("by_group", groups.answers == Column.of([:present(rounds), missed]))
+  check("unplaced", groups.unplaced == Map.of_pairs([(Fault.broken, 3 * rounds)]))
+
   var one_gap = repeated([missed, missed, missed, missed, missed])
   timed("set", () => one_gap.set(0, :present(7)))
   longest = one_gap.size - 1
   check("a gap that's too long", one_gap.fill_forward(longest - 1) == one_gap)
   check("a gap that just fits", one_gap.fill_forward(longest).sum(Int).answer == 7 * one_gap.size)
+
+  check_many_parts()
 }

@@ -1,47 +1,36 @@
 // Summarizes five million positions in few parts and in very many, where work that grew with the
-// size times the number of parts wouldn't finish. It checks the answers, and prints the times.
-import gapvec { Enough, GapVec, Reason }
+// size times the number of parts wouldn't finish.
+part of long_columns
 
 const size = 5_000_000
-const groups = 1_000_000
+const group_count = 1_000_000
 
-type Fault = thin | error(Int)
+type Cause = thin | error(Int)
 
-Fault is Reason {
+Cause is Reason {
   fn priority(self) -> Int { Int(self != :thin) }
   fn is_fillable(self) -> Bool { false }
 }
 
-type Column = GapVec<Int, Fault>
+type Numbers = GapVec<Int, Cause>
 
-fn timed<T, E>(name: Str, work: fn() -> T fails E) -> T fails E {
-  start = Clock.monotonic()
-  answer = work()
-  Console.print("{name.pad_end(24)}{Clock.monotonic() - start}")
-  answer
-}
+fn needing(least_percent: Int) -> Enough<Cause> { Enough { least_percent, too_few: :thin } }
 
-fn check(name: Str, is_right: Bool) {
-  if not is_right { panic("{name} gave the wrong answer") }
-}
-
-fn needing(least_percent: Int) -> Enough<Fault> { Enough { least_percent, too_few: :thin } }
-
-fn check_groups(numbers: Column) {
-  keys = numbers.map(number => number % groups)
+fn check_groups(numbers: Numbers) {
+  keys = numbers.map(number => number % group_count)
   sums = timed("a million groups", () => numbers.by_group(keys).sum(needing(0), Int))
-  check("the labels", sums.parts.map(part => part.label) == List.filled_by(groups, key => key))
-  check("the sums", sums.answers.values == List.filled_by(groups, key => 5 * key + 10_000_000))
+  check("the labels", sums.parts.map(part => part.label) == List.filled_by(group_count, key => key))
+  check("the sums", sums.answers.values == List.filled_by(group_count, key => 5 * key + 10_000_000))
 }
 
-fn check_windows(numbers: Column) {
+fn check_windows(numbers: Numbers) {
   means = timed("windows of 60", () => numbers.by_window(60).mean(needing(75)))
   check("the number of windows", means.answers.size == 83_334)
   check("the means", means.answers.values == List.filled_by(83_333, at => F64(60 * at) + 29.5))
   check("the short window", means.answers.at(83_333) is :absent(:thin))
 }
 
-fn check_single_positions(numbers: Column) {
+fn check_single_positions(numbers: Numbers) {
   least = timed("windows of 1", () => numbers.by_window(1).min(needing(100)).answers)
   check("windows of 1", least == numbers)
 
@@ -49,7 +38,7 @@ fn check_single_positions(numbers: Column) {
   check("groups of 1", greatest == numbers)
 }
 
-fn check_distinct_reasons(numbers: Column) {
+fn check_distinct_reasons(numbers: Numbers) {
   errors = numbers.and_then<Int>(number => :absent(:error(number)))
   whole = timed("all reasons differ", () => errors.by_window(size).max(needing(0)))
   check(
@@ -61,8 +50,8 @@ fn check_distinct_reasons(numbers: Column) {
   check("the unplaced", nothing.unplaced.size == size and nothing.parts.is_empty())
 }
 
-fn main() {
-  numbers = Column.of_values(List.filled_by(size, position => position))
+fn check_many_parts() {
+  numbers = Numbers.of_values(List.filled_by(size, position => position))
   check_groups(numbers)
   check_windows(numbers)
   check_single_positions(numbers)
