@@ -54,7 +54,7 @@ A `Mask` is a vector of Bools whose absences are its unknowns, so `map` and `zip
 
 **Fill a growing column afresh from its raw readings each time.** A gap at the end is filled, and a filled position is an ordinary value from then on. So if you push onto a filled vector and fill it again, the limit starts over, and a dead probe's last value can be carried forever.
 
-`at`, `get` and `push` take constant time (amortized for `push`). The rest take at most linear time, about 1 to 15 ns a position for Ints. That includes a `set` that changes a position between present and absent, so to change many positions, build a new vector with `push`.
+`at`, `get` and `push` take constant time (amortized for `push`). The rest take at most linear time, about 1 to 15 ns a position for Ints, or more for summaries. That includes a `set` that changes a position between present and absent, so to change many positions, build a new vector with `push`.
 
 ## Summaries by group and by window
 Split a column, and then reduce the split, saying how many values are enough:
@@ -100,7 +100,7 @@ A `Summary` has:
 
 A key can be any type that could be a Map's key, so round floats with `map` first. A summary of answers counts those answers and not the readings behind them, so in a mean of hourly means each hour weighs the same.
 
-A split holds a copy of the column, so its values have to be `Copy`, and you can make several summaries from one. Time and memory are linear. Five million Ints take about 0.1 s in windows of 60, and 0.5 s in a million groups. With a part for every position they take 1 to 2 s, and about 300 bytes a part.
+A split holds a copy of the column, so its values have to be `Copy`, and you can make several summaries from one. Time and memory are linear. Five million Ints take about 0.1 s in windows of 60, and under 1 s in a million groups. With a part for every position they take 1 to 3 s, and about 300 bytes a part.
 
 ## What's proved
 - After `of`, `of_values`, `of_optionals`, `push` and `set`, each position holds the value or the reason that was put there, and the others are unchanged. `at`, `get` and `slots` give it back, and `get` is none only out of range. `values` and `reasons` hold the same, in order.
@@ -121,7 +121,7 @@ A split holds a copy of the column, so its values have to be `Copy`, and you can
 ### Where the proofs stop
 Most hold for any type of value and any reasons, including those that tie. These are narrower:
 - The calls of your function are proved on vectors of Ints, for a function that records them and may fail on any one. `fold`'s answer is proved for a step that collects the values in a list. See proofs/calls.stet.
-- The results of `map`, `and_then`, `zip_with` and `sum` are proved for functions that change nothing and use no ports, and `sum`'s only for one that can't fail. The same limits hold for the answers of a split's `fold` and `sum`.
+- The results of `map`, `and_then`, `zip_with` and `sum` are proved for functions that change nothing and use no ports, and `sum`'s only for one that can't fail. A split's `fold` and `sum` are proved to give a part's own answer for functions that change nothing and use no ports.
 - Ending without a panic is proved on vectors of Ints, with one sample function for each call and an i128 total for `sum`. It leaves out `left_out_total`, `==` and printing, and running out of memory. See proofs/no_panics.stet.
 
 `stet prove --list-claims` mostly names the types of the demo, which is proved first. `stet prove gapvec.stet --list-claims` shows the general proofs, as "at a sample type".
