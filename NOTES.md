@@ -1,6 +1,6 @@
 # Notes
 ## Open questions about the spec
-- **Should a float be allowed as a group's key?** The ticket says "numbers or text". A key can be any type that a Map's key can, which takes in integers and Decimals but not floats, since a NaN equals nothing and two nearly equal readings would make two groups. A caller rounds them with `map` first.
+- **Should a gap that runs on into the next window be filled up to the edge?** The ticket "Fill window by window" says that each window is filled "right up to its last position", and none of its cases has such a gap. The rest of that gap has to stay absent, so filling it up to the edge would break rule 4, which the ticket doesn't name. So the whole gap stays: [1, missed, missed, 4] with a width of 2 is unchanged at any limit, and doesn't become [1, 1, missed, 4]. If a window's edge should end a gap, rule 4 has to say so. Then the start of a long outage, or of one that turns out to be a broken probe, could be filled.
 
 ## Rules that must always hold
 1. Each position gives back what I put there: my value, or my reason for its absence.
@@ -13,6 +13,8 @@
 8. A summary counts every position exactly once: as a value of its part, as an absence in its part, or as unplaced.
 9. A part has an answer just when it has enough values, and then it's the answer that the reduction gives on that part alone.
 10. A part without an answer never shows a weaker reason than one of its own absences.
+11. When I fill with a width, a filled position holds a value that was read in its own window.
+12. When one window covers the whole column, the result is the same as filling without a width.
 
 ## Other rules
 - In a tie of priority the earlier reason survives: the receiver's, or that of the first vector in a list. That holds even if only one of them is fillable, so the order of the vectors can decide whether a hole gets filled.
@@ -33,8 +35,15 @@
 - `left_out` lists only the reasons that occur, in order of first occurrence. Reasons with different payloads are counted apart.
 - Your function is called once for each value, in order of position, and not again after it fails.
 
+### Filling window by window
+- The windows are those of a summary of that width. A gap is still a whole run of absences in the column, and is filled only if all of it is in the same window as the value before it. It may end on that window's last position.
+- Absences at the start of a window stay as they are, with their reasons.
+- A width below 1 or a negative limit panics, even on an empty column. No width or limit is too large.
+- Time and memory grow in line with the column's size, whatever the width.
+
 ### Summaries by group and by window
 - Each distinct present key makes one part, labeled by that key, with its positions in order. Parts come in order of first occurrence. Keys of another size than the column fail with `SizeMismatch`.
+- A key can be any type that a Map's key can, so it can't be a float. A caller rounds floats with `map` first.
 - A position whose key is absent is unplaced, under the key's reason. If its value is absent too, it's under the reason that survives, the column's on a tie.
 - Windows are consecutive runs of one width from the start, each labeled by its first position. The last may be shorter.
 - Enough values means at least one, at least the least count, and at least the least share, with nothing rounded. The share is of a group's positions, or of a window's full width even if it's short. A filled position is a value.
