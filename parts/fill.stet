@@ -6,7 +6,14 @@ pub type GapLimit = Int where it >= 0
 
 // Fills a gap with the value just before it, if the gap has at most `max_gap` positions and every
 // reason in it is fillable. Any other gap is left exactly as it was, as is one at the very start.
-pub fn GapVec.fill_forward<T: Copy, R>(self, max_gap: GapLimit) -> GapVec<T, R> {
+//
+// With a `width`, the whole gap also has to be in that value's window, as `by_window` makes them.
+// So a gap that runs on into the next window is left, since it could only be filled in part.
+pub fn GapVec.fill_forward<T: Copy, R>(
+  self,
+  max_gap: GapLimit,
+  width: Width = Int.max_value(),
+) -> GapVec<T, R> {
   spec before = @contents()
 
   claim terminates
@@ -18,7 +25,7 @@ pub fn GapVec.fill_forward<T: Copy, R>(self, max_gap: GapLimit) -> GapVec<T, R> 
   claim every start in 0..@size {
     every end in start + 1..=@size {
       if is_gap(before, start, end) {
-        follows_fill_rule(before, result.contents(), start, end, max_gap)
+        follows_window_rule(before, result.contents(), start, end, max_gap, width)
       }
     }
   }
@@ -37,14 +44,16 @@ pub fn GapVec.fill_forward<T: Copy, R>(self, max_gap: GapLimit) -> GapVec<T, R> 
 
     invariant every from in 0..out.size {
       every to in from + 1..=out.size {
-        if is_gap(before, from, to) { follows_fill_rule(before, out.contents(), from, to, max_gap) }
+        if is_gap(before, from, to) {
+          follows_window_rule(before, out.contents(), from, to, max_gap, width)
+        }
       }
     }
 
     if @presence.has(out.size) {
       out.push(@copy_at(out.size))
     } else {
-      @copy_gap(edit out, max_gap)
+      @copy_gap(edit out, max_gap, width)
     }
   }
 
@@ -52,19 +61,19 @@ pub fn GapVec.fill_forward<T: Copy, R>(self, max_gap: GapLimit) -> GapVec<T, R> 
 }
 
 // Adds to `out` the gap that starts where `out` ends, filled if it may be.
-fn GapVec.copy_gap<T: Copy, R>(self, edit out: GapVec<T, R>, max_gap: GapLimit) {
+fn GapVec.copy_gap<T: Copy, R>(self, edit out: GapVec<T, R>, max_gap: GapLimit, width: Width) {
   proved require out.size < @size and @contents()[out.size] is :absent(_)
   proved require out.size == 0 or @contents()[out.size - 1] is :present(_)
 
   claim is_gap(@contents(), old out.size, out.size)
-  claim follows_fill_rule(@contents(), out.contents(), old out.size, out.size, max_gap)
+  claim follows_window_rule(@contents(), out.contents(), old out.size, out.size, max_gap, width)
   claim every position in 0..old out.size {
     identical(out.contents()[position], (old out).contents()[position])
   }
 
   start = out.size
   end = @gap_end(start)
-  should_fill = @may_fill(start, end, max_gap)
+  should_fill = @may_fill(start, end, max_gap, width)
   for position in start..end {
     invariant out.size == position
     invariant every done in start..position {
@@ -90,12 +99,19 @@ fn GapVec.gap_end(self, start: Int) -> Int {
   @size
 }
 
-fn GapVec.may_fill(self, start: Int, end: Int, max_gap: GapLimit) -> Bool {
+fn GapVec.may_fill(self, start: Int, end: Int, max_gap: GapLimit, width: Width) -> Bool {
   require 0 <= start <= end <= @size
 
-  claim result == (start > 0 and end - start <= max_gap and all_fillable(@contents(), start, end))
+  claim result
+    == (start > 0
+      and end - start <= max_gap
+      and in_same_window(start - 1, end - 1, width)
+      and all_fillable(@contents(), start, end))
 
   if start == 0 or end - start > max_gap { return false }
+
+  // Testing `end` first spares a fill without a width from dividing.
+  if end > width and (start - 1) / width != (end - 1) / width { return false }
   every position in start..end { @at(position) is :absent(reason) and reason.is_fillable() }
 }
 
@@ -128,4 +144,29 @@ pub spec fn follows_fill_rule<T: Owned, R: Reason>(
   } else {
     every position in start..end { identical(after[position], before[position]) }
   }
+}
+
+// A gap that's wholly in the window of the value before it follows the usual rule, and any other is
+// untouched throughout.
+pub spec fn follows_window_rule<T: Owned, R: Reason>(
+  before: [Slot<T, R>],
+  after: [Slot<T, R>],
+  start: Int,
+  end: Int,
+  max_gap: Int,
+  width: Int,
+) -> Bool {
+  require 0 <= start <= end <= before.size, end <= after.size, width >= 1
+
+  if start > 0 and in_same_window(start - 1, end - 1, width) {
+    follows_fill_rule(before, after, start, end, max_gap)
+  } else {
+    every position in start..end { identical(after[position], before[position]) }
+  }
+}
+
+pub spec fn in_same_window(first: Int, second: Int, width: Int) -> Bool {
+  require width >= 1
+
+  first / width == second / width
 }

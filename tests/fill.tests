@@ -1,4 +1,4 @@
-import gapvec { GapVec }
+import gapvec { Enough, GapVec }
 import ./helpers { Cell, Column, Length, Why, cells }
 
 // A digit is a value, "." is a fillable absence and "x" is one that isn't.
@@ -63,4 +63,41 @@ test "filling agrees with the model, and a second fill changes nothing" (
   filled = Column.of(slots).fill_forward(max_gap)
   expect filled.slots() == List.filled_by(size, at => filled_at(slots, at, max_gap))
   expect filled.fill_forward(max_gap) == filled
+}
+
+test "a day's first reading isn't filled from the day before" {
+  column = Column.of_optionals([18, 20, 31, none, 12, 13], :skipped)
+  days = column.fill_forward(1, width: 3)
+  expect days == column
+  expect days.by_window(3).max(Enough { too_few: :skipped }).answers == Column.of_values([31, 13])
+  expect column.fill_forward(1, width: 2) == Column.of_values([18, 20, 31, 31, 12, 13])
+}
+
+test "each window is filled with the limit, right up to its last position" {
+  column = drawn("1.3.5..8")
+  expect column.fill_forward(2, width: 4) == drawn("11335558")
+  expect column.fill_forward(1, width: 4) == drawn("11335..8")
+  expect column.fill_forward(0, width: 4) == drawn("1.3.5..8")
+}
+
+test "with no limit, a window's start and a gap that isn't fillable still stay" {
+  expect drawn("1.x4..7.").fill_forward(Int.max_value(), width: 4) == drawn("1.x4..77")
+}
+
+test "text is filled window by window too" {
+  states = GapVec<Text, Why>.of_optionals(["open", none, "shut", "ajar", none], :skipped)
+  expect states.fill_forward(1, width: 3)
+    == GapVec.of_values(["open", "open", "shut", "ajar", "ajar"])
+}
+
+test "any width from 1 to the largest Int will do" {
+  (width, expected) = each((1, ".5.6."), (2, ".5.6."), (5, ".5566"), (Int.max_value(), ".5566"))
+  expect drawn(".5.6.").fill_forward(1, width) == drawn(expected)
+  expect drawn("").fill_forward(1, width) == drawn("")
+}
+
+// Only the first window's share of it could be filled. See the open question in NOTES.md.
+test "a gap that runs on into the next window is left whole" {
+  column = drawn(each("12..56", "12.x56", "12....", "1.......9"))
+  expect column.fill_forward(each(1, 2, Int.max_value()), width: 3) == column
 }

@@ -25,6 +25,13 @@ test "a negative limit on filling panics" {
   expect tasks.isolated(() => column.fill_forward(limit)) fails tasks.StopReport { .. }
 }
 
+test "filling by window panics on a width below 1 or a negative limit, even on an empty column" {
+  sim.allow_panics(1)
+  column = each(Column.new(), Column.of([:present(1), :absent(:skipped)]))
+  (limit, width) = each((1, 0), (1, -1), (-1, 2))
+  expect tasks.isolated(() => column.fill_forward(limit, width)) fails tasks.StopReport { .. }
+}
+
 test "a width below 1, a negative count or a percent outside 0 to 100 panics" {
   sim.allow_panics(1)
   column = each(Column.new(), Column.of_values([5, 6]))
