@@ -101,3 +101,54 @@ test "a gap that runs on into the next window is left whole" {
   column = drawn(each("12..56", "12.x56", "12....", "1.......9"))
   expect column.fill_forward(each(1, 2, Int.max_value()), width: 3) == column
 }
+
+// Small, so that drawn gaps often touch or cross a window's edge.
+type SmallWidth = Int where 1 <= it <= 9
+
+// The model cuts the column up, fills each window by itself, and joins them again. But it leaves
+// the absences at a window's end if the next window starts with more of the same gap.
+fn filled_by_window(slots: [Cell], max_gap: Int, width: Int) -> List<Cell> {
+  var joined = List<Cell>()
+  for window in slots.chunks(width) {
+    runs_on = slots.get(joined.size + window.size) is some(:absent(_))
+    for at, slot in window {
+      is_cut_off = runs_on and window[at..].all(later => later is :absent(_))
+      joined.push(if is_cut_off { slot } else { filled_at(window, at, max_gap) })
+    }
+  }
+
+  joined
+}
+
+test "filling by window agrees with the model" (
+  pattern: List<Cell>,
+  size: Length,
+  max_gap: u8,
+  small_width: SmallWidth,
+) {
+  slots = cells(pattern, size)
+  column = Column.of(slots)
+  for width in [Int(small_width), 64, 100] {
+    expect column.fill_forward(max_gap, width).slots() == filled_by_window(slots, max_gap, width)
+  }
+
+  expect column.fill_forward(max_gap, width: max(size, 1)) == column.fill_forward(max_gap)
+}
+
+test "filling by window agrees with the model on every column of seven positions" {
+  for shape in 0..3.pow(7) {
+    slots = List.filled_by(7, at => match shape / 3.pow(at) % 3 {
+      0 => Cell.present(u8(at))
+      1 => Cell.absent(:skipped)
+      else => Cell.absent(:broken)
+    })
+
+    column = Column.of(slots)
+    for width in 1..=8 {
+      for max_gap in [0, 1, 2, 6] {
+        expect column.fill_forward(max_gap, width).slots()
+          == filled_by_window(slots, max_gap, width)
+      }
+    }
+  }
+}
