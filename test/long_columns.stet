@@ -32,6 +32,30 @@ fn check(name: Str, is_right: Bool) {
   if not is_right { panic("{name} gave the wrong answer") }
 }
 
+// Every tenth number is missed, so every window of 60 starts with an absence.
+fn check_filling_by_window() {
+  missed = Cell.absent(:missed)
+  column = Column.of(List.filled_by(size, at => if at % 10 == 0 { missed } else { :present(at) }))
+  filled = timed("fill in 60s", () => column.fill_forward(1, width: 60))
+  check("the number filled", filled.values.size - column.values.size == 416_666)
+  check("the number still missed", filled.reasons.size == 83_334)
+  check(
+    "fill in 60s",
+    filled.slots() == List.filled_by(size, at => {
+      if at % 60 == 0 {
+        missed
+      } else {
+        :present(if at % 10 == 0 { at - 1 } else { at })
+      }
+    }),
+  )
+
+  check("fill in 1s", timed("fill in 1s", () => column.fill_forward(1, width: 1)) == column)
+
+  whole = timed("fill in one window", () => column.fill_forward(1, width: size))
+  check("fill in one window", whole == column.fill_forward(1))
+}
+
 fn main() {
   (missed, broken) = (Cell.absent(:missed), Cell.absent(:broken))
   a = timed("of", () => repeated([:present(1), missed, :present(3), missed, broken]))
@@ -78,6 +102,8 @@ fn main() {
   longest = one_gap.size - 1
   check("a gap that's too long", one_gap.fill_forward(longest - 1) == one_gap)
   check("a gap that just fits", one_gap.fill_forward(longest).sum(Int).answer == 7 * one_gap.size)
+  check("a gap across many windows", one_gap.fill_forward(longest, width: 2) == one_gap)
 
+  check_filling_by_window()
   check_many_parts()
 }
