@@ -1,6 +1,7 @@
 // This file is only here for its proofs, and the package's users can't import it. It has the
 // rules that are about several calls, or about a particular function that's passed in.
 part proofs/any_types, proofs/calls, proofs/no_panics, proofs/user_claims, proofs/summaries
+part proofs/fill_by_window
 
 import ./gapvec {
   Enough, GapVec, Reason, Reduced, SizeMismatch, Slot, Split, Summary, is_gap, surviving_reason,

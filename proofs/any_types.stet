@@ -53,8 +53,9 @@ pub fn any_masks<T: Owned + Copy, R: Reason>(
 pub fn any_repair<T: Owned + Copy, R: Reason>(
   vectors: [GapVec<T, R>],
   max_gap: gapvec.GapLimit,
+  width: gapvec.Width,
 ) -> GapVec<T, R> {
-  gapvec.first_present(vectors).fill_forward(max_gap)
+  gapvec.first_present(vectors).fill_forward(max_gap, width)
 }
 
 pub fn any_fold<T: Owned, R: Reason, Answer, E>(

@@ -68,6 +68,15 @@ pub fn repairing_ends(columns: [Column], max_gap: Int) -> Column {
   gapvec.first_present(columns).fill_forward(max_gap)
 }
 
+pub fn filling_by_window_ends(column: Column, max_gap: Int, width: Int) -> Column {
+  require max_gap >= 0, width >= 1
+
+  claim never panics
+  claim terminates
+
+  column.fill_forward(max_gap, width)
+}
+
 pub fn reducing_ends(column: Column) {
   claim never panics
   claim terminates
