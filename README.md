@@ -44,6 +44,7 @@ A `Slot` is what one position holds: `:present(value)` or `:absent(reason)`. A r
 | `zip_with(other, f)` | Combines two vectors where both are present. Where both are absent, the higher priority survives, and the receiver wins a tie. |
 | `gapvec.first_present(vectors)` | Takes each value from the first vector that has one, or else the reason with the highest priority. |
 | `fill_forward(max_gap)` | Carries a value across the gap after it, if the whole gap fits and every reason in it is fillable. For no limit, pass `Int.max_value()`. |
+| `fill_forward(max_gap, width)` | Does the same window by window, so no value is carried into another window. See below. |
 | `filter(mask, unknown)` | Keeps the positions where the mask is true. Where it's unknown, you choose `:drop`, `:keep` or `:mark_absent`. |
 | `presence_mask()`, `reason_mask(reason)` | Make a mask of what's present, or of what's absent for one reason. |
 | `gapvec.both(a, b)`, `gapvec.either(a, b)`, `gapvec.negated(a)` | Three-valued and, or and not. False and unknown is false, and true or unknown is true. |
@@ -55,6 +56,17 @@ A `Mask` is a vector of Bools whose absences are its unknowns, so `map` and `zip
 **Fill a growing column afresh from its raw readings each time.** A gap at the end is filled, and a filled position is an ordinary value from then on. So if you push onto a filled vector and fill it again, the limit starts over, and a dead probe's last value can be carried forever.
 
 `at`, `get` and `push` take constant time (amortized for `push`). The rest take at most linear time, about 1 to 15 ns a position for Ints, or more for summaries. That includes a `set` that changes a position between present and absent, so to change many positions, build a new vector with `push`.
+
+## Filling window by window
+If a column holds one day after another, give `fill_forward` the `width` that you give `by_window`. Each window is then filled from its own values alone, and absences at its start keep their reasons. With a limit of 1:
+
+| Column | Width | Result |
+|-|-|-|
+| [18, 20, 31, missed, 12, 13] | 3 | Unchanged, since 31 was read the day before. |
+| [18, 20, 31, missed, 12, 13] | 2 | [18, 20, 31, 31, 12, 13] |
+| [18, 20, 31, missed, missed, 13] | 2 | Unchanged, at any limit. |
+
+**A gap that runs on into the next window isn't filled at all,** as in the last row, because a gap is never filled in part. One that ends on its window's last position is filled as usual.
 
 ## Summaries by group and by window
 Split a column, and then reduce the split, saying how many values are enough:
@@ -107,7 +119,8 @@ A split holds a copy of the column, so its values have to be `Copy`, and you can
 - `map` and `zip_with` give a value exactly where their inputs have values, and it's your function's result for those. `and_then` gives your function's Slot where there was a value. An absence keeps its reason.
 - `map`, `and_then`, `zip_with`, `fold` and `sum` call your function once for each present value (for `zip_with`, each pair), in order, and never for an absent position. After it fails it isn't called again, and the call fails too.
 - When two absences meet, in `zip_with`, `first_present`, `filter` or an unknown result of `both` or `either`, the reason with the higher priority survives, and the earlier wins a tie.
-- `fill_forward` fills all of a gap if it has a value before it, fits the limit and has only fillable reasons. It changes nothing else, so no gap is filled in part, and no value is carried further than the limit.
+- Without a width, `fill_forward` fills all of a gap if it has a value before it, fits the limit and has only fillable reasons. It changes nothing else, so no gap is filled in part, and no value is carried further than the limit.
+- With a width, it fills just those of the same gaps that are wholly in the window of the value before them. So a filled position holds a value that was read in its own window, as `by_window` makes them, and no gap is filled in part. When one window covers the column, every position is the same as without a width.
 - `presence_mask` is true just where there's a value, and `reason_mask` just where the reason equals yours, payload and all. Neither has unknowns.
 - `both`, `either` and `negated` follow three-valued logic, and `filter` keeps just what the mask and your choice for unknowns say, in order.
 - `first_present` takes the earliest value, and leaves a hole only where every vector has one.
@@ -122,12 +135,13 @@ A split holds a copy of the column, so its values have to be `Copy`, and you can
 Most hold for any type of value and any reasons, including those that tie. These are narrower:
 - The calls of your function are proved on vectors of Ints, for a function that records them and may fail on any one. `fold`'s answer is proved for a step that collects the values in a list. See proofs/calls.stet.
 - The results of `map`, `and_then`, `zip_with` and `sum` are proved for functions that change nothing and use no ports, and `sum`'s only for one that can't fail. A split's `fold` and `sum` are proved to give a part's own answer for functions that change nothing and use no ports.
+- Which gaps a width fills is proved for any values. That its windows are `by_window`'s, and that one window is the same as no width, are proved on vectors of Ints. See proofs/fill_by_window.stet.
 - Ending without a panic is proved on vectors of Ints, with one sample function for each call and an i128 total for `sum`. It leaves out `left_out_total`, `==` and printing, and running out of memory. See proofs/no_panics.stet.
 
 `stet prove --list-claims` mostly names the types of the demo, which is proved first. `stet prove gapvec.stet --list-claims` shows the general proofs, as "at a sample type".
 
 ## What's checked at run time
-`at` and `set` panic on a position that's out of range, `fill_forward` panics on a negative limit, and `sum` panics if its running total overflows. So do a width below 1, a negative `least_count` and a `least_percent` outside 0 to 100. Tests check that they do.
+`at` and `set` panic on a position that's out of range, `fill_forward` panics on a negative limit, and `sum` panics if its running total overflows. So do a width below 1, in `fill_forward` or `by_window`, a negative `least_count` and a `least_percent` outside 0 to 100. Tests check that they do.
 
 ## What's only tested
 - That `mean` is right to an F64's last place, once each value is converted to an F64. It's compared with exact arithmetic, for Ints, floats of every size and money.
