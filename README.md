@@ -51,7 +51,7 @@ A `Slot` is what one position holds: `:present(value)` or `:absent(reason)`. A r
 | `fold(initial, step)`, `sum(term)`, `min()`, `max()`, `mean()` | Return the `answer`, how many values were `used`, and how many were `left_out` for each reason. |
 | `by_group(keys)`, `by_window(width)` | Split the vector into parts, to get any of those five for every part at once. See below. |
 
-A `Mask` is a vector of Bools whose absences are its unknowns, so `map` and `zip_with` make one. Calls that take several vectors fail with `SizeMismatch` if their sizes differ. A failure of your own function passes through to you. `sum` panics if its total overflows, so for huge integers write `sum(i128)`. Floats are added in the term's type, so for F32s write `sum(F64)`. `mean` doesn't take a type that has a `where`, such as a rating from 1 to 5, so write `map(Int).mean()`.
+A `Mask` is a vector of Bools whose absences are its unknowns, so `map` and `zip_with` make one. Calls that take several vectors fail with `SizeMismatch` if their sizes differ. A failure of your own function passes through to you. `sum` panics if its total overflows, so for huge integers write `sum(i128)`. Floats are added in the term's type, so for F32s write `sum(F64)`. `mean` doesn't take a type that has a `where`, such as a rating from 1 to 5, so write `map(Int).mean()`. `min` and `max` treat a record or a tuple with a NaN in any field as a NaN, and return it whatever its other fields hold.
 
 **Fill a growing column afresh from its raw readings each time.** A gap at the end is filled, and a filled position is an ordinary value from then on. So if you push onto a filled vector and fill it again, the limit starts over, and a dead probe's last value can be carried forever.
 
@@ -115,27 +115,29 @@ A key can be any type that could be a Map's key, so round floats with `map` firs
 A split holds a copy of the column, so its values have to be `Copy`, and you can make several summaries from one. Time and memory are linear. Five million Ints take about 0.1 s in windows of 60, and under 1 s in a million groups. With a part for every position they take 1 to 3 s, and about 300 bytes a part.
 
 ## What's proved
-- After `of`, `of_values`, `of_optionals`, `push` and `set`, each position holds the value or the reason that was put there, and the others are unchanged. `at`, `get` and `slots` give it back, and `get` is none only out of range. `values` and `reasons` hold the same, in order.
+- After `of`, `of_values`, `of_optionals`, `push` and `set`, each position holds the value or the reason that was put there, and the others are unchanged. `at`, `get` and `slots` give it back, and `get` is none only out of range. `values` lists the present values and `reasons` the absences' reasons, in order of position.
 - `map` and `zip_with` give a value exactly where their inputs have values, and it's your function's result for those. `and_then` gives your function's Slot where there was a value. An absence keeps its reason.
 - `map`, `and_then`, `zip_with`, `fold` and `sum` call your function once for each present value (for `zip_with`, each pair), in order, and never for an absent position. After it fails it isn't called again, and the call fails too.
 - When two absences meet, in `zip_with`, `first_present`, `filter` or an unknown result of `both` or `either`, the reason with the higher priority survives, and the earlier wins a tie.
-- Without a width, `fill_forward` fills all of a gap if it has a value before it, fits the limit and has only fillable reasons. It changes nothing else, so no gap is filled in part, and no value is carried further than the limit.
-- With a width, it fills just those of the same gaps that are wholly in the window of the value before them. So a filled position holds a value that was read in its own window, as `by_window` makes them, and no gap is filled in part. When one window covers the column, every position is the same as without a width.
+- `fill_forward` fills a whole gap with the value before it, if the gap fits the limit and has only fillable reasons. It changes nothing else, so no gap is filled in part, and one call never carries a value further than the limit.
+- With a width, there's one more condition: the whole gap and the value before it have to be in the same one of `by_window`'s windows. So a filled position holds a value from its own window. When one window covers the column, the result is the same as without a width.
 - `presence_mask` is true just where there's a value, and `reason_mask` just where the reason equals yours, payload and all. Neither has unknowns.
 - `both`, `either` and `negated` follow three-valued logic, and `filter` keeps just what the mask and your choice for unknowns say, in order.
 - `first_present` takes the earliest value, and leaves a hole only where every vector has one.
 - A reduction counts each position once: as used if it's present, and otherwise under its own reason. `left_out` lists just the reasons that occur, in order of first occurrence, and `used` plus `left_out_total()` is the size.
-- `sum` adds up the terms of the present values, and `fold` hands each step's answer to the next. `min` and `max` are a least and a greatest present value, or a NaN if there's one. `mean` depends on the present values alone, though its arithmetic is only tested. Those three are none only if no value is present.
+- `sum` adds up the terms of the present values as a List's `sum` does, so floats round at each step. `fold` hands each step's answer to the next.
+- `min` and `max` are a least and a greatest present value, or a NaN if there's one. `mean` depends on the present values alone, though its arithmetic is only tested. All three are none just when no value is present.
 - `by_window` and `by_group` make just the parts described above, each with its own positions in order, and `by_group` fails just when the sizes differ. A summary counts every position once: as a value of its part, under its own reason in its part, or as unplaced under the reason that survives.
 - A part has an answer just when it has enough values, and it's the answer that the same reduction gives on that part alone. A part without one shows the strongest of its own reasons and `too_few`, the earliest in a tie, so never a weaker one than its own.
 - A split's `fold` and `sum` call your function once for each value of each part that has an answer, part after part, and for nothing else. After it fails it isn't called again, and the call fails too.
 - These calls end, and don't panic, apart from the checks at run time below and your own function's panics.
 
 ### Where the proofs stop
-Most hold for any type of value and any reasons, including those that tie. These are narrower:
-- The calls of your function are proved on vectors of Ints, for a function that records them and may fail on any one. `fold`'s answer is proved for a step that collects the values in a list. See proofs/calls.stet.
-- The results of `map`, `and_then`, `zip_with` and `sum` are proved for functions that change nothing and use no ports, and `sum`'s only for one that can't fail. A split's `fold` and `sum` are proved to give a part's own answer for functions that change nothing and use no ports.
-- Which gaps a width fills is proved for any values. That its windows are `by_window`'s, and that one window is the same as no width, are proved on vectors of Ints. See proofs/fill_by_window.stet.
+The rules hold for any type of value and any reasons, including those that tie, except as follows:
+- What a NaN does to an answer is proved only when you reduce a whole vector of F64s. The general proofs assume that there's no NaN, so they don't cover one in a summary, in an F32, or inside a record or a tuple.
+- When your function is called, and with what, is proved on vectors of Ints, for a function that records its calls and may fail on any one. `fold`'s answer is proved only for a step that collects the values in a list. See proofs/calls.stet.
+- The results of `map`, `and_then`, `zip_with` and `sum`, and of a split's `fold` and `sum`, are proved only if your function changes nothing and uses no ports. That `sum` gives the total of its terms also needs a function that can't fail.
+- Two rules about filling are proved on vectors of Ints: that its windows are `by_window`'s, and that one window is the same as no width. See proofs/fill_by_window.stet.
 - Ending without a panic is proved on vectors of Ints, with one sample function for each call and an i128 total for `sum`. It leaves out `left_out_total`, `==` and printing, and running out of memory. See proofs/no_panics.stet.
 
 `stet prove --list-claims` mostly names the types of the demo, which is proved first. `stet prove gapvec.stet --list-claims` shows the general proofs, as "at a sample type".
@@ -145,7 +147,7 @@ Most hold for any type of value and any reasons, including those that tie. These
 
 ## What's only tested
 - That `mean` is right to an F64's last place, once each value is converted to an F64. It's compared with exact arithmetic, for Ints, floats of every size and money.
-- That a NaN makes `sum` and `mean` NaN.
+- That a NaN makes `sum` and `mean` NaN, and that in a summary's `min`, `max` and `mean` it makes just its own part's answer NaN.
 - `==`, printing, the sizes in a `SizeMismatch`, which of its two failures `first_present` gives, and the words of each failure.
 - That your function's failure reaches you unchanged.
 - Speed. test/long_columns.stet runs the main operations on five million positions, in up to as many parts. Memory was measured by hand.
