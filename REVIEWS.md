@@ -20,3 +20,22 @@ Only missed is fillable.
 
 ### What's called proved
 README.md said that most of the proofs hold for any type of value. But a proof "at a sample type" takes every value to equal itself, so it leaves out NaN. In a scratch copy, I made a split's `min` return a part's first value in place of a NaN, and all 185 claims still proved. The committed code gives the NaN, and a test covers it. README.md now says where NaNs are proved. The other rules match their claims.
+
+## 2027-01-07, at c0e07bd
+A second review, which looked where the first didn't. I found no bug, and add five cases for the owner to decide.
+
+### What I tried
+- About 40,000 steps in chains, where each call's result feeds the next, against a model with exact fractions. The chains mixed `set`, `push`, filling, merging, masks and means of means, on F64 columns of up to 1,500 positions, with runs across the bitmap's blocks and the lowest and highest priorities. Every answer agreed, and every vector was `==` to one built afresh.
+- Shipping: `stet release` of the package, `stet prove deps` in a user's program, and that program's own release under `must only panic explicitly`, with claims about functions that fail, print or change a variable. All passed.
+- A vector combined with itself or corrected from its own values, a column changed after it was split, functions that fail midway through text columns, and 64 tasks summarizing one split.
+- A gap that README.md names in the proofs: a NaN at every position of windows up to 199 wide, in F32s and F64s. It changed just its own window's answer.
+- A column of over 2^32 positions, whose counts, `sum` and `mean` were right. Five million parts took 1 to 3 s and about 300 bytes each, as README.md says.
+- Time with keys that are lists, optionals, money, moments, i128s or long texts, with 40,000 vectors to merge, and with large values and reasons. Two things grow out of line. A part without an answer is slow if a huge reason follows many weaker ones: a million missed and then one reason of 20 KB took under a second. And a `fold` that joins text with `+` is quadratic, as a plain loop that calls such a step is, though one that uses `add` is linear.
+
+### For the owner to decide, worst first
+Only missed is fillable. The first four follow the written rules.
+1. **A window with too few values can be filled over its own reading.** With README.md's reasons, [18, 20, missed, 40, 25, 27] in windows of 2 at 75 percent has the max [20, missed, 27]. Filling those answers gives [20, 20, 27], though the second window's only reading was 40. The `too_few` reason, thin, isn't fillable, but missed outranks it and so hides it. README.md and the demo both rank `too_few` lowest, and README.md suggests filling the answers.
+2. **A NaN beats a real reading, and a mask takes it for false.** For the probe [18, NaN, missed, 21], `first_present` with the backup [17, 19, 20, 22] gives [18, NaN, 20, 21], and filling gives [18, NaN, NaN, 21]. The mask `degrees > 20` is false at the NaN and not unknown, so `unknown: :keep` drops it, and the negated mask keeps it even with `:drop`. NOTES.md says that a NaN is a present value, but only gives its effect on reductions.
+3. **Filtering first lets a value cross a broken probe.** [1, broken, broken, missed, 5] is unchanged by filling with a limit of 1. Filter out the broken positions and then fill, and it's [1, 1, 5], so the 1 has crossed three positions. README.md doesn't say to fill before filtering.
+4. **The mean of money can have the wrong sign, or be off the cent.** That of $0.30, -$0.10 and -$0.20 is -9e-18, so an account that broke even tests as below 0. That of $0.10 and $0.20 is 0.15000000000000002. NOTES.md has this as a rule, and README.md only says that each value is converted to an F64.
+5. **`sum` doesn't widen a narrow integer that has its own type.** With `type Tenths = distinct i16`, `sum(reading => reading)` of 154 readings of 213 panics with an overflow, where plain i16s give 32,802. NOTES.md says that integers narrower than Int are added as an Int, with no exception. I didn't count it as a bug, since a List does the same, the total keeps the user's unit, and `sum(Int)` works.
