@@ -1,7 +1,4 @@
 # Notes
-## Open questions about the spec
-- **Should a gap that runs on into the next window be filled up to the edge?** The ticket "Fill window by window" says that each window is filled "right up to its last position", and none of its cases has such a gap. The rest of that gap has to stay absent, so filling it up to the edge would break rule 4, which the ticket doesn't name. So the whole gap stays: [1, missed, missed, 4] with a width of 2 is unchanged at any limit, and doesn't become [1, 1, missed, 4]. If a window's edge should end a gap, rule 4 has to say so. Then the start of a long outage, or of one that turns out to be a broken probe, could be filled.
-
 ## Rules that must always hold
 1. Each position gives back what I put there: my value, or my reason for its absence.
 2. My functions are never called on an absent position.
@@ -37,6 +34,7 @@
 
 ### Filling window by window
 - The windows are those of a summary of that width. A gap is still a whole run of absences in the column, and is filled only if all of it is in the same window as the value before it. It may end on that window's last position.
+- A gap that runs on into the next window stays whole: [1, missed, missed, 4] with a width of 2 is unchanged at any limit.
 - Absences at the start of a window stay as they are, with their reasons.
 - A width below 1 or a negative limit panics, even on an empty column. No width or limit is too large.
 - Time and memory grow in line with the column's size, whatever the width.
