@@ -1,11 +1,13 @@
 // Summaries by group and by window, on worked examples.
 import gapvec { Enough, GapVec, PartCounts, Reason, SizeMismatch, Slot }
 
+// Thin is a "too few" that ranks below the fillable reason, and sparse is one that ranks above it.
 table Cause | level: Int {
   thin      | 0
   missed    | 1
   skipped   | 1
   refused   | 2
+  sparse    | 2
   broken    | 3
 }
 
@@ -123,11 +125,38 @@ test "answers can be filled and summarized again" {
   expect described(least.parts) == ["0: 3 of 4 (broken 1)"]
 }
 
-test "a part with no values has no sum, and the earliest reason wins a tie" {
+test "a window where everything was missed can be filled, and one with a reading stays a hole" {
+  windows = ints("18 20 missed missed 25 27 missed 40 30 31").by_window(2)
+  peaks = windows.max(Enough { least_percent: 75, too_few: :sparse }).answers
+  expect peaks == ints("20 missed 27 sparse 31")
+  expect peaks.fill_forward(1) == ints("20 20 27 sparse 31")
+
+  // The priorities still decide where there's a reading.
+  expect windows.max(needing(percent: 75)).answers == ints("20 missed 27 missed 31")
+}
+
+test "too few competes only in a group that has a value" {
+  groups = ints("missed 5 broken missed 7 missed 9 broken").by_group(words("a b c a b b d d"))
+  sums = groups.sum(Enough { least_count: 3, too_few: :sparse }, Int)
+  expect sums.answers == ints("missed sparse broken broken")
+  expect described(sums.parts) == [
+    "a: 0 of 2 (missed 2)",
+    "b: 2 of 3 (missed 1)",
+    "c: 0 of 1 (broken 1)",
+    "d: 1 of 2 (broken 1)",
+  ]
+}
+
+test "a short last window has too few only if it has a value" {
+  whole = Enough<Cause> { least_percent: 100, too_few: :sparse }
+  expect ints("1 2 missed").by_window(2).sum(whole, Int).answers == ints("3 missed")
+  expect ints("1 2 3").by_window(2).sum(whole, Int).answers == ints("3 sparse")
+}
+
+test "a part with no values has no sum, and the earliest of its own reasons wins a tie" {
   windows = ints("skipped missed missed skipped").by_window(2)
-  too_few = each(Cause.thin, Cause.skipped)
-  expect windows.sum(Enough { too_few }, Int).answers == ints("skipped missed")
-  expect windows.sum(Enough { too_few: :refused }, Int).answers == ints("refused refused")
+  enough = Enough { least_percent: each(0, 100), too_few: each(Cause.all) }
+  expect windows.sum(enough, Int).answers == ints("skipped missed")
 }
 
 test "no width or count is too large" {
