@@ -17,6 +17,7 @@ pub type Split<Label: Owned + Copy, T: Owned, R: Reason> {
   // How many positions joined no part for each reason that occurs, in order of first occurrence.
   pub readonly unplaced: Map<R, Int>,
 }
+  claim every part in @parts { part.vector.size > 0 }
 
 // Makes one part for each distinct present key, in order of first occurrence. A position whose key
 // is absent is unplaced, under the key's reason or its own if that's at least as strong.
@@ -39,6 +40,7 @@ pub fn GapVec.by_group<T: Copy, R, K: Owned + Copy + Key>(
       )
     }
 
+    invariant every _, group in groups { group.size > 0 }
     invariant identical(unplaced, unplaced_reasons(self, keys, position))
     invariant groups.entry_list().sum(entry => entry.value.size) + unplaced.size == position
 

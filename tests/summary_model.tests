@@ -68,7 +68,11 @@ fn expect_summary<Answer: Owned + Copy + Equal>(
       :present(answer) => expect part.has_answer(enough) and reduce(Column.of(part.slots)) == answer
       :absent(reason) => {
         expect not part.has_answer(enough)
-        expect reason == strongest(part.slots + [Cell.absent(enough.too_few)])
+        if values_of(part.slots).is_empty() {
+          expect reason == strongest(part.slots)
+        } else {
+          expect reason == strongest(part.slots + [Cell.absent(enough.too_few)])
+        }
       }
     }
   }
