@@ -9,7 +9,7 @@
 7. A reduction accounts for every position: it was either used, or counted under its reason.
 8. A summary counts every position exactly once: as a value of its part, as an absence in its part, or as unplaced.
 9. A part has an answer just when it has enough values, and then it's the answer that the reduction gives on that part alone.
-10. A part without an answer never shows a weaker reason than one of its own absences.
+10. A part with no values is absent for one of its own reasons, and no part shows a weaker reason than one of its own.
 11. When I fill with a width, a filled position holds a value that was read in its own window.
 12. When one window covers the whole column, the result is the same as filling without a width.
 
@@ -45,7 +45,7 @@
 - A position whose key is absent is unplaced, under the key's reason. If its value is absent too, it's under the reason that survives, the column's on a tie.
 - Windows are consecutive runs of one width from the start, each labeled by its first position. The last may be shorter.
 - Enough values means at least one, at least the least count, and at least the least share, with nothing rounded. The share is of a group's positions, or of a window's full width even if it's short. A filled position is a value.
-- A part without an answer is absent for the reason with the highest priority among its own absences and "too few". The earliest wins a tie, and "too few" comes last.
+- A part without an answer is absent for the reason with the highest priority among its own absences and, if it has at least one value, "too few". The earliest wins a tie, and "too few" comes last.
 - Every part reports its label, its positions, its values and its own absences, whether or not it has an answer. Those absences and the unplaced ones are listed as `left_out` is.
 - My function is called once for each value of each part that has an answer, part after part, and for nothing else. A fold starts afresh in each part.
 - An empty column has no parts. A width below 1, a negative count or a percent outside 0 to 100 panics. No width or count is too large.

@@ -74,28 +74,30 @@ Split a column, and then reduce the split, saying how many values are enough:
 ```stet
 import lab/gapvec { Enough, GapVec, Reason }
 
-type Fault = thin | missed
+type Fault = missed | thin
 
 Fault is Reason {
-  fn priority(self) -> Int { if self == :thin { 0 } else { 1 } }
+  fn priority(self) -> Int { if self == :thin { 2 } else { 1 } }
   fn is_fillable(self) -> Bool { self == :missed }
 }
 
 fn main() {
-  probe = GapVec<Int, Fault>.of_optionals([18, 20, none, 23, 25], :missed)
+  probe = GapVec<Int, Fault>.of_optionals([18, 20, none, none, none, 40], :missed)
   pairs = probe.by_window(2).mean(Enough { least_percent: 75, too_few: :thin })
   Console.print("{pairs.answers}")  // [19, <missed>, <thin>]
 
-  room = GapVec<Text, Fault>.of_optionals(["hall", "shed", "hall", "hall", none], :missed)
+  room = GapVec<Text, Fault>.of_optionals(["hall", "hall", "shed", none, "hall", "shed"], :missed)
   peaks = probe.by_group(room).max(Enough { least_count: 2, too_few: :thin })
-  Console.print("{peaks.answers}")  // [23, <thin>]
+  Console.print("{peaks.answers}")  // [20, <thin>]
   for part in peaks.parts {
-    Console.print("{part.label}: {part.present} of {part.size}")  // hall: 2 of 3, then shed: 1 of 1
+    Console.print("{part.label}: {part.present} of {part.size}")  // hall: 2 of 3, then shed: 1 of 2
   }
 
   Console.print("{peaks.unplaced.get(:missed) else 0} had no room")  // 1 had no room
 }
 ```
+
+**Rank `too_few` above your fillable reasons, and don't make it fillable.** If missed outranked thin here, the window that read 40 would show missed, and filling the answers could put an earlier window's answer over its reading. A window in which everything was missed still shows missed and can be filled, since `too_few` only competes in a part that has a value.
 
 | Call | What it does |
 |-|-|
@@ -106,7 +108,7 @@ fn main() {
 A part has enough values if it has at least one, and reaches both `least_count` and `least_percent`, which are 0 unless you give them. The percent is of a group's positions, or of a window's full width even if it's the short last one. Nothing is rounded, and a filled position counts as a value.
 
 A `Summary` has:
-- `answers`, an ordinary vector with one position for each part, which you can fill, mask and split again. A part without an answer is absent for the strongest of its own reasons and `too_few`. The earliest wins a tie, and `too_few` comes last.
+- `answers`, an ordinary vector with one position for each part, which you can fill, mask and split again. A part without an answer is absent for the strongest of its own reasons and, if it has a value, `too_few`. The earliest wins a tie, and `too_few` comes last.
 - `parts`, with each part's `label`, its `size`, how many of its positions are `present`, and how many were `left_out` for each reason.
 - `unplaced`, which counts by reason the positions that joined no part.
 
@@ -128,7 +130,8 @@ A split holds a copy of the column, so its values have to be `Copy`, and you can
 - `sum` adds up the terms of the present values as a List's `sum` does, so floats round at each step. `fold` hands each step's answer to the next.
 - `min` and `max` are a least and a greatest present value, or a NaN if there's one. `mean` depends on the present values alone, though its arithmetic is only tested. All three are none just when no value is present.
 - `by_window` and `by_group` make just the parts described above, each with its own positions in order, and `by_group` fails just when the sizes differ. A summary counts every position once: as a value of its part, under its own reason in its part, or as unplaced under the reason that survives.
-- A part has an answer just when it has enough values, and it's the answer that the same reduction gives on that part alone. A part without one shows the strongest of its own reasons and `too_few`, the earliest in a tie, so never a weaker one than its own.
+- A part has an answer just when it has enough values, and it's the answer that the same reduction gives on that part alone. A part without one shows the strongest of its own reasons and, if it has a value, `too_few`, the earliest in a tie. So no part shows a weaker reason than one of its own, and a part with no values shows one of its own.
+- If `too_few` isn't fillable and outranks your fillable reasons, filling a summary's answers never changes the answer or the hole of a part that has a value.
 - A split's `fold` and `sum` call your function once for each value of each part that has an answer, part after part, and for nothing else. After it fails it isn't called again, and the call fails too.
 - These calls end, and don't panic, apart from the checks at run time below and your own function's panics.
 
@@ -138,6 +141,7 @@ The rules hold for any type of value and any reasons, including those that tie, 
 - When your function is called, and with what, is proved on vectors of Ints, for a function that records its calls and may fail on any one. `fold`'s answer is proved only for a step that collects the values in a list. See proofs/calls.stet.
 - The results of `map`, `and_then`, `zip_with` and `sum`, and of a split's `fold` and `sum`, are proved only if your function changes nothing and uses no ports. That `sum` gives the total of its terms also needs a function that can't fail.
 - Two rules about filling are proved on vectors of Ints: that its windows are `by_window`'s, and that one window is the same as no width. See proofs/fill_by_window.stet.
+- The rule about filling a summary's answers is proved for the `max` of Ints, filled without a width. See proofs/summaries.stet.
 - Ending without a panic is proved on vectors of Ints, with one sample function for each call and an i128 total for `sum`. It leaves out `left_out_total`, `==` and printing, and running out of memory. See proofs/no_panics.stet.
 
 `stet prove --list-claims` mostly names the types of the demo, which is proved first. `stet prove gapvec.stet --list-claims` shows the general proofs, as "at a sample type".

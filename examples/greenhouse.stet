@@ -6,12 +6,13 @@
 import gapvec { Enough, GapVec, Reason, Slot, first_present }
 
 // A missed radio packet says nothing about the air, so the last reading can stand in for it. The
-// others need a person to look, and mustn't be papered over.
+// others need a person to look, and mustn't be papered over. Too few outranks missed, so that an
+// hour which has a reading can't be filled from the hour before.
 table Fault   | urgency: Int | may_fill: Bool {
-  too_few     | 0            | false
   missed      | 1            | true
-  implausible | 2            | false
-  broken      | 3            | false
+  too_few     | 2            | false
+  implausible | 3            | false
+  broken      | 4            | false
 }
 
 Fault is Reason {

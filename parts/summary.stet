@@ -11,7 +11,8 @@ pub data Enough<R: Reason> {
   // This is a share of a group's positions, or of a window's full width even if it's shorter.
   least_percent: Percent = 0,
 
-  // Why a part has no answer, if this outranks all of the part's own absences.
+  // Why a part that has a value has no answer, if this outranks all of the part's own absences.
+  // Rank it above the fillable reasons, or filling the answers can cover such a part's values.
   too_few: R,
 }
 
@@ -134,7 +135,7 @@ fn Split.summarize<Label, T, R, Answer: Owned, E>(
       if enough.is_met(part.vector.values.size, @width else part.vector.size) {
         :present(reduce(part.vector))
       } else {
-        :absent(strongest_reason(part.vector.reasons, enough.too_few))
+        :absent(part.vector.reason_for_no_answer(enough.too_few))
       }
     )
   }
@@ -145,6 +146,17 @@ fn Split.summarize<Label, T, R, Answer: Owned, E>(
 fn Enough.is_met(self, present: Size, out_of: Int) -> Bool {
   // A window can be as wide as the largest Int, so a product may not fit in one.
   present >= max(@least_count, 1) and i128(present) * 100 >= i128(out_of) * @least_percent
+}
+
+// A part with no values is absent for one of its own reasons, so `too_few` doesn't compete there.
+fn GapVec.reason_for_no_answer(self, too_few: R) -> R {
+  require @size > 0
+
+  claim is_strongest(result, competing_reasons(self, too_few))
+
+  proof packing_keeps_order(self)
+  if not @values.is_empty() { return strongest_reason(@reasons, too_few) }
+  strongest_reason(@reasons[..@size - 1], @reasons[@size - 1])
 }
 
 // Returns the reason with the highest priority. The earliest wins a tie, and `last` comes last.
@@ -215,9 +227,15 @@ pub spec fn follows_answer_rule<Answer, T: Owned, R: Reason>(
     :present(_) => has_enough(vector, width, enough)
     :absent(reason) => {
       not has_enough(vector, width, enough)
-        and is_strongest(reason, vector.absent_reasons() + [enough.too_few])
+        and is_strongest(reason, competing_reasons(vector, enough.too_few))
     }
   }
+}
+
+// The part's own reasons in order, and then `too_few` if the part has a value.
+pub spec fn competing_reasons<T: Owned, R: Reason>(vector: GapVec<T, R>, too_few: R) -> [R] {
+  own = vector.absent_reasons()
+  if vector.present_values().size > 0 { own + [too_few] } else { own }
 }
 
 pub spec fn has_enough<T: Owned, R: Reason>(
