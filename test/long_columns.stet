@@ -1,6 +1,6 @@
 // Runs each operation on millions of positions, where one that took quadratic time wouldn't finish.
 // It checks the answers, and prints how long each took.
-part many_parts
+part float_totals, many_parts
 
 import gapvec { Enough, GapVec, Reason, Slot, both, first_present, negated }
 
@@ -106,4 +106,5 @@ fn main() {
 
   check_filling_by_window()
   check_many_parts()
+  check_float_totals()
 }
