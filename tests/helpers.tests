@@ -1,4 +1,6 @@
-// What the tests share: a set of reasons, and a way to get vectors that span several blocks.
+// What the tests share: a set of reasons, a way to get vectors that span several blocks, and
+// models.
+import big { Integer }
 import gapvec { GapVec, Reason, Slot }
 
 // Few codes, so that drawn reasons often share one.
@@ -48,4 +50,13 @@ pub fn reasons_of(slots: [Cell]) -> List<Why> {
 pub fn strongest<T>(slots: [Slot<T, Why>]) -> Why {
   reasons = slots.filter_map(slot => if slot is :absent(reason) { reason } else { none })
   reasons.sorted_by(reason => -reason.priority())[0]
+}
+
+// Every F64 is a whole number of the smallest one, so a model can work without rounding. An
+// infinity counts as the step after the largest F64.
+pub fn exact(number: F64) -> Integer {
+  exponent = Int((number.bits() >> 52) & 0x7ff)
+  fraction = Int(number.bits() & ((1 << 52) - 1))
+  digits = if exponent == 0 { fraction } else { fraction + (1 << 52) }
+  Integer.from_int(if number < 0.0 { -digits } else { digits }).shl(max(exponent - 1, 0))
 }

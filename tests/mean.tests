@@ -1,7 +1,7 @@
 // How close `mean` comes to the true mean.
 import big { Integer }
 import gapvec { GapVec }
-import ./helpers { Why }
+import ./helpers { Why, exact }
 
 fn mean_of<T: Number>(take values: List<T>) -> F64? {
   GapVec<T, Why>.of_values(values).mean().answer
@@ -21,15 +21,6 @@ test "large values that cancel don't wipe out a small one" {
   expect mean_of<F64>([1.0e16, 3.0, -1.0e16]) == 1.0
   expect mean_of<F64>([1.0e308, 1.0e308, 5.0 * F64.smallest_normal(), -1.0e308, -1.0e308])
     == F64.smallest_normal()
-}
-
-// Every F64 is a whole number of the smallest one, so the model can work without rounding. An
-// infinity counts as the step after the largest F64.
-fn exact(number: F64) -> Integer {
-  exponent = Int((number.bits() >> 52) & 0x7ff)
-  fraction = Int(number.bits() & ((1 << 52) - 1))
-  digits = if exponent == 0 { fraction } else { fraction + (1 << 52) }
-  Integer.from_int(if number < 0.0 { -digits } else { digits }).shl(max(exponent - 1, 0))
 }
 
 // Rounding piles up over many like values, so a column is drawn as runs of them.
