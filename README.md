@@ -51,7 +51,9 @@ A `Slot` is what one position holds: `:present(value)` or `:absent(reason)`. A r
 | `fold(initial, step)`, `sum(term)`, `min()`, `max()`, `mean()` | Return the `answer`, how many values were `used`, and how many were `left_out` for each reason. |
 | `by_group(keys)`, `by_window(width)` | Split the vector into parts, to get any of those five for every part at once. See below. |
 
-A `Mask` is a vector of Bools whose absences are its unknowns, so `map` and `zip_with` make one. Calls that take several vectors fail with `SizeMismatch` if their sizes differ. A failure of your own function passes through to you. `sum` panics if its total overflows, so for huge integers write `sum(i128)`. Floats are added in the term's type, so for F32s write `sum(F64)`. `mean` doesn't take a type that has a `where`, such as a rating from 1 to 5, so write `map(Int).mean()`. `min` and `max` treat a record or a tuple with a NaN in any field as a NaN, and return it whatever its other fields hold.
+A `Mask` is a vector of Bools whose absences are its unknowns, so `map` and `zip_with` make one. Calls that take several vectors fail with `SizeMismatch` if their sizes differ. A failure of your own function passes through to you. `mean` doesn't take a type that has a `where`, such as a rating from 1 to 5, so write `map(Int).mean()`. `min` and `max` treat a record or a tuple with a NaN in any field as a NaN, and return it whatever its other fields hold.
+
+A total of floats has the term's type, and doesn't drift. On up to 100 million finite terms, barring overflow, its error is at most a millionth of the total of their absolute values for F32s, and 10^-14 of it for F64s. A total of integers panics if it overflows, so for huge ones write `sum(i128)`.
 
 **Fill a growing column afresh from its raw readings each time.** A gap at the end is filled, and a filled position is an ordinary value from then on. So if you push onto a filled vector and fill it again, the limit starts over, and a dead probe's last value can be carried forever.
 
@@ -127,7 +129,7 @@ A split holds a copy of the column, so its values have to be `Copy`, and you can
 - `both`, `either` and `negated` follow three-valued logic, and `filter` keeps just what the mask and your choice for unknowns say, in order.
 - `first_present` takes the earliest value, and leaves a hole only where every vector has one.
 - A reduction counts each position once: as used if it's present, and otherwise under its own reason. `left_out` lists just the reasons that occur, in order of first occurrence, and `used` plus `left_out_total()` is the size.
-- `sum` adds up the terms of the present values as a List's `sum` does, so floats round at each step. `fold` hands each step's answer to the next.
+- For integers, money and durations, `sum` gives what a List's `sum` gives for the terms of the present values. A total of floats is only tested. `fold` hands each step's answer to the next.
 - `min` and `max` are a least and a greatest present value, or a NaN if there's one. `mean` depends on the present values alone, though its arithmetic is only tested. All three are none just when no value is present.
 - `by_window` and `by_group` make just the parts described above, each with its own positions in order, and `by_group` fails just when the sizes differ. A summary counts every position once: as a value of its part, under its own reason in its part, or as unplaced under the reason that survives.
 - A part has an answer just when it has enough values, and it's the answer that the same reduction gives on that part alone. A part without one shows the strongest of its own reasons and, if it has a value, `too_few`, the earliest in a tie. So no part shows a weaker reason than one of its own, and a part with no values shows one of its own.
@@ -151,7 +153,8 @@ The rules hold for any type of value and any reasons, including those that tie, 
 
 ## What's only tested
 - That `mean` is right to an F64's last place, once each value is converted to an F64. It's compared with exact arithmetic, for Ints, floats of every size and money.
-- That a NaN makes `sum` and `mean` NaN, and that in a summary's `min`, `max` and `mean` it makes just its own part's answer NaN.
+- That a total of floats stays within its error, and that a NaN or an infinity gives what it does in a List's `sum`. It's compared with exact arithmetic, for floats of every size.
+- That a NaN makes `mean` NaN, and that in a summary's `min`, `max` and `mean` it makes just its own part's answer NaN.
 - `==`, printing, the sizes in a `SizeMismatch`, which of its two failures `first_present` gives, and the words of each failure.
 - That your function's failure reaches you unchanged.
 - Speed. test/long_columns.stet runs the main operations on five million positions, in up to as many parts. Memory was measured by hand.

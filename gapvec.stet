@@ -4,7 +4,7 @@
 pub module
 
 part parts/combine, parts/masks, parts/first_present, parts/fill, parts/reduce
-part parts/split, parts/summary
+part parts/total, parts/split, parts/summary
 
 import math { ExactSum }
 import ./bitmap { Bitmap }
