@@ -5,18 +5,24 @@ part of gapvec
 // The running total is kept as two numbers, in which `low` is what `high` had to round off. A step
 // then loses at most 2^-47 of the total for F32s, which comes to 0.72 millionths in 100 million
 // steps. Adding up the rounding errors apart wouldn't do, since that total would drift in its turn.
-fn total_of<T, N: Addable, E>(values: [T], term: fn(T) -> N fails E) -> N fails E {
-  claim if succeeds {
-    if never_rounds<N>() { identical(result, values.sum(term)) }
-  }
-
+//
+// This is inline so that a user's proof can follow the loop with their own type.
+inline fn total_of<T, N: Addable, E>(values: [T], term: fn(T) -> N fails E) -> N fails E {
+  proof floats_round()
   var high: N = 0, low: N = 0, uncorrected: N = 0
+  spec var terms = List<N>()
   for done, value in values {
     invariant identical(uncorrected, values[..done].sum(term))
+    invariant terms.size == done and identical(some(uncorrected), running_total(terms))
+    invariant every at, earlier in values[..done] {
+      term(earlier) returns made and identical(made, terms[at])
+    }
+
     invariant if never_rounds<N>() { low == 0 and identical(high, uncorrected) }
 
     next = term(value)
-    uncorrected += next
+    spec terms = terms + [next]
+    uncorrected = plus(uncorrected, next)
     low += rounding_error(high, next)
     high += next
     if low != 0 { (high, low) = (high + low, rounding_error(high, low)) }
@@ -43,9 +49,58 @@ fn rounding_error<N: Addable>(a: N, b: N) -> N {
 
 fn is_finite<N: Addable>(number: N) -> Bool { number - number == 0 }
 
-// This is true of integers, money and durations, and the prover sees that without help.
-pub spec fn never_rounds<N: Addable>() -> Bool {
-  every a: N, b: N {
-    if rounding_error(a, b) returns error { error == 0 }
-  }
+// A proof can ask whether a call returns, but not whether a `+` does.
+fn plus<N: Addable>(a: N, b: N) -> N { a + b }
+
+// Of the types that can be added, only the floats have a value that isn't equal to itself.
+pub inline spec fn never_rounds<N: Addable>() -> Bool {
+  every number: N { number == number }
+}
+
+// The terms added up in order, or none if that overflows.
+pub spec fn running_total<N: Addable>(terms: [N]) -> N? {
+  if terms.size == 0 { return some(0) }
+  before = try running_total(terms[..terms.size - 1])
+  if plus(before, terms[terms.size - 1]) returns total { return some(total) }
+  none
+}
+
+// Narrower integers are added as Ints, so these three cover all of the built-in ones.
+pub inline spec fn running_totals_are_exact() -> Bool {
+  (every terms: List<Int> {
+    if running_total(terms) is some(total) { total == terms.sum() }
+  })
+    and (every terms: List<u64> {
+      if running_total(terms) is some(total) { total == terms.sum() }
+    })
+    and every terms: List<i128> {
+      if running_total(terms) is some(total) { total == terms.sum() }
+    }
+}
+
+proof fn floats_round() {
+  claim not never_rounds<F32>() and not never_rounds<F64>()
+
+  prove F32.nan() != F32.nan() and F64.nan() != F64.nan()
+}
+
+proof fn int_totals_are_exact(terms: [Int]) {
+  about running_total(terms)
+  claim if running_total(terms) is some(total) { total == terms.sum() }
+
+  if terms.size > 0 { int_totals_are_exact(terms[..terms.size - 1]) }
+}
+
+proof fn u64_totals_are_exact(terms: [u64]) {
+  about running_total(terms)
+  claim if running_total(terms) is some(total) { total == terms.sum() }
+
+  if terms.size > 0 { u64_totals_are_exact(terms[..terms.size - 1]) }
+}
+
+proof fn i128_totals_are_exact(terms: [i128]) {
+  about running_total(terms)
+  claim if running_total(terms) is some(total) { total == terms.sum() }
+
+  if terms.size > 0 { i128_totals_are_exact(terms[..terms.size - 1]) }
 }

@@ -73,6 +73,29 @@ pub fn total_of_doubles(column: Column) -> Int {
   column.sum(value => value * 2).answer
 }
 
+pub type Tenths = distinct i16
+pub type Usd = Decimal(2)
+
+// `sum` corrects a total of floats for rounding, and has to leave every other kind as a List's.
+pub fn exact_totals(
+  bytes: GapVec<u8, AnyReason>,
+  readings: GapVec<Tenths, AnyReason>,
+  prices: GapVec<Usd, AnyReason>,
+  waits: GapVec<Duration, AnyReason>,
+) -> (Int, Tenths, Usd, Duration) {
+  claim result.0 == bytes.present_values().sum()
+  claim result.1 == readings.present_values().sum()
+  claim result.2 == prices.present_values().sum()
+  claim result.3 == waits.present_values().sum()
+
+  (
+    bytes.sum(byte => byte).answer,
+    readings.sum(reading => reading).answer,
+    prices.sum(price => price).answer,
+    waits.sum(wait => wait).answer,
+  )
+}
+
 pub fn positions_multiplied(column: Column) -> Int {
   claim result == column.contents().count(slot => slot is :present(_))
 
@@ -88,6 +111,40 @@ pub fn totals_of_doubles(split: Split<Int, Int, AnyReason>, enough: Enough<AnyRe
   }
 
   split.sum(enough, value => value * 2).answers
+}
+
+pub fn totals_of_parts(split: Split<Int, Int, AnyReason>, enough: Enough<AnyReason>) -> Column {
+  claim result.size == split.parts.size
+  claim every index, slot in result.contents() {
+    if slot is :present(total) { total == split.parts[index].vector.present_values().sum() }
+  }
+
+  split.sum(enough, Int).answers
+}
+
+// The package can't name a user's own type, so a summary's totals in one take this lemma and step.
+pub fn totals_in_tenths(
+  split: Split<Int, Tenths, AnyReason>,
+  enough: Enough<AnyReason>,
+) -> GapVec<Tenths, AnyReason> {
+  claim result.size == split.parts.size
+  claim every index, slot in result.contents() {
+    if slot is :present(total) { total == split.parts[index].vector.present_values().sum() }
+  }
+
+  prove every terms: List<Tenths> {
+    if gapvec.running_total(terms) is some(total) { total == terms.sum() }
+  } by {
+    tenths_add_exactly(terms)
+  }
+
+  split.sum(enough, reading => reading).answers
+}
+
+proof fn tenths_add_exactly(terms: [Tenths]) {
+  claim if gapvec.running_total(terms) is some(total) { total == terms.sum() }
+
+  if terms.size > 0 { tenths_add_exactly(terms[..terms.size - 1]) }
 }
 
 pub fn products(split: Split<Int, Int, AnyReason>, enough: Enough<AnyReason>) -> Column {
