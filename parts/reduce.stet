@@ -61,14 +61,15 @@ pub fn GapVec.sum<T, R, N: Addable, E>(self, term: fn(T) -> N fails E) -> Reduce
   @with_counts(total_of(@values, term))
 }
 
-// The answer is none if no value is present, as it is for `max` and `mean`.
+// Returns a present value that no other is less than, and one that holds a NaN if any such value
+// does. The answer is none if no value is present, as it is for `max` and `mean`.
 pub fn GapVec.min<T: Ordered + Copy, R>(self) -> Reduced<T?, R> {
   claim accounts_for(result, self)
   claim (result.answer is none) == (@present_values().size == 0)
   claim if result.answer is some(answer) {
     (any value in @present_values() { identical(value, answer) })
       and every value in @present_values() {
-        if value != value { answer != answer } else { answer != answer or not value < answer }
+        not value < answer and (value == value or answer != answer or answer < value)
       }
   }
 
@@ -82,7 +83,7 @@ pub fn GapVec.max<T: Ordered + Copy, R>(self) -> Reduced<T?, R> {
   claim if result.answer is some(answer) {
     (any value in @present_values() { identical(value, answer) })
       and every value in @present_values() {
-        if value != value { answer != answer } else { answer != answer or not value > answer }
+        not value > answer and (value == value or answer != answer or answer > value)
       }
   }
 

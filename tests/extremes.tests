@@ -52,3 +52,48 @@ test "records go by their fields too" {
   expect extremes(in_any_order(cold, Reading { degrees: 5.0, humidity: nan }, hot))
     == "{cold} to {hot}"
 }
+
+// There are few numbers, so that drawn values often agree in their first fields.
+table Field     | number: F64 {
+  missing       | nan
+  negative_zero | -0.0
+  zero          | 0.0
+  one           | 1.0
+}
+
+// Checks an answer against every pair of values. `listed` is the answer that a List gives.
+fn expect_unbeaten<T: Ordered + Copy + Shown>(
+  answer: T?,
+  values: [T],
+  listed: T?,
+  beats: fn(T, T) -> Bool,
+) {
+  expect (answer is none) == values.is_empty()
+  winner = answer else return
+  unbeaten = values.filter(value => not values.any(other => beats(other, value)))
+  expect unbeaten.any(value => "{value}" == "{winner}")
+  expect (winner != winner) == unbeaten.any(value => value != value)
+
+  // 0 and -0 are equal, but print differently.
+  if values.all(value => value == value) { expect listed is some(same) and "{same}" == "{winner}" }
+}
+
+fn expect_extremes<T: Owned + Ordered + Copy + Shown>(values: [T]) {
+  column = GapVec<T, Why>.of_values(values)
+  expect_unbeaten(column.min().answer, values, values.min(), (a, b) => a < b)
+  expect_unbeaten(column.max().answer, values, values.max(), (a, b) => a > b)
+  if not values.is_empty() { _ = extremes(values) }
+}
+
+test "nothing beats the min or the max, which holds a NaN if an unbeaten value does" (
+  rows: List<(Field, Field, Field)>,
+) {
+  expect_extremes(rows.map(row => row.0.number))
+  expect_extremes(rows.map(row => (row.0.number, F32(row.1.number))))
+  expect_extremes(rows.map(row => (row.0.name.size, row.1.number, row.2.number)))
+  expect_extremes(rows.map(row => (row.0.number, (row.1.number, row.2.number))))
+}
+
+test "the same goes for lists of different lengths" (rows: List<List<Field>>) {
+  expect_extremes(rows.map(row => row.map(field => field.number)))
+}
