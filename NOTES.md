@@ -13,6 +13,7 @@
 11. When I fill with a width, a filled position holds a value that was read in its own window.
 12. When one window covers the whole column, the result is the same as filling without a width.
 13. A total of up to 100 million finite floats, barring overflow, is off by at most a millionth of the total of their absolute values for F32s, and 10^-14 of it for F64s. It has the term's type. That goes for a part's total too.
+14. No present value is greater than the max, or less than the min.
 
 ## Other rules
 - In a tie of priority the earlier reason survives: the receiver's, or that of the first vector in a list. That holds even if only one of them is fillable, so the order of the vectors can decide whether a hole gets filled.
@@ -23,6 +24,7 @@
 - With `:mark_absent`, a position that's already absent keeps its own reason unless the mask's has a higher priority.
 - `first_present` fails with `NoVectors` for an empty list, and checks the size of every vector, even one whose values aren't needed.
 - A NaN is a present value, and makes `sum`, `min`, `max` and `mean` NaN. To leave NaNs out, turn them into absences with `and_then`.
+- If several values could be the min or the max and hold a NaN, as (NaN, 3) and (NaN, 4) do, which one is returned can depend on their order.
 - `mean` converts each value to an F64, and gives one of the two F64s around the true mean of those. So it doesn't drift on a long column, and is never outside their range. The conversion rounds, which shows where values cancel: the mean of 2^62 + 1 and -2^62 is 0, and that of $0.10, $0.20 and -$0.30 is 9e-18.
 - With a NaN or an infinity among its terms, `sum` gives what adding them in order does. Finite floats whose running total overflows give an infinity.
 - `sum` adds integers, money and durations in order, as a List's does, and a user's own claims can rely on that. So a running total of durations is clamped, and one of the others panics if it overflows.

@@ -51,7 +51,9 @@ A `Slot` is what one position holds: `:present(value)` or `:absent(reason)`. A r
 | `fold(initial, step)`, `sum(term)`, `min()`, `max()`, `mean()` | Return the `answer`, how many values were `used`, and how many were `left_out` for each reason. |
 | `by_group(keys)`, `by_window(width)` | Split the vector into parts, to get any of those five for every part at once. See below. |
 
-A `Mask` is a vector of Bools whose absences are its unknowns, so `map` and `zip_with` make one. Calls that take several vectors fail with `SizeMismatch` if their sizes differ. A failure of your own function passes through to you. `mean` doesn't take a type that has a `where`, such as a rating from 1 to 5, so write `map(Int).mean()`. `min` and `max` treat a record or a tuple with a NaN in any field as a NaN, and return it whatever its other fields hold.
+A `Mask` is a vector of Bools whose absences are its unknowns, so `map` and `zip_with` make one. Calls that take several vectors fail with `SizeMismatch` if their sizes differ. A failure of your own function passes through to you. `mean` doesn't take a type that has a `where`, such as a rating from 1 to 5, so write `map(Int).mean()`.
+
+The max is a present value that no other is greater than, and it holds a NaN if any such value does. The min mirrors that. So a plain NaN, which compares with nothing, makes both NaN. But tuples and records compare field by field, so [(1, 2), (5, NaN), (9, 1)] has the min (1, 2) and the max (9, 1).
 
 A total of floats has the term's type, and doesn't drift. On up to 100 million finite terms, barring overflow, its error is at most a millionth of the total of their absolute values for F32s, and 10^-14 of it for F64s. A total of integers panics if it overflows, so for huge ones write `sum(i128)`.
 
@@ -130,7 +132,7 @@ A split holds a copy of the column, so its values have to be `Copy`, and you can
 - `first_present` takes the earliest value, and leaves a hole only where every vector has one.
 - A reduction counts each position once: as used if it's present, and otherwise under its own reason. `left_out` lists just the reasons that occur, in order of first occurrence, and `used` plus `left_out_total()` is the size.
 - For integers, money and durations, `sum` gives what a List's `sum` gives for the terms of the present values. A total of floats is only tested. `fold` hands each step's answer to the next.
-- `min` and `max` are a least and a greatest present value, or a NaN if there's one. `mean` depends on the present values alone, though its arithmetic is only tested. All three are none just when no value is present.
+- `min` and `max` are present values. No present value is less than the min or greater than the max, and each holds a NaN if any value of which that's true does. `mean` depends on the present values alone, though its arithmetic is only tested. All three are none just when no value is present.
 - `by_window` and `by_group` make just the parts described above, each with its own positions in order, and `by_group` fails just when the sizes differ. A summary counts every position once: as a value of its part, under its own reason in its part, or as unplaced under the reason that survives.
 - A part has an answer just when it has enough values, and it's the answer that the same reduction gives on that part alone. A part without one shows the strongest of its own reasons and, if it has a value, `too_few`, the earliest in a tie. So no part shows a weaker reason than one of its own, and a part with no values shows one of its own.
 - If `too_few` isn't fillable and outranks your fillable reasons, filling a summary's answers never changes the answer or the hole of a part that has a value.
@@ -139,7 +141,7 @@ A split holds a copy of the column, so its values have to be `Copy`, and you can
 
 ### Where the proofs stop
 The rules hold for any type of value and any reasons, including those that tie, except as follows:
-- What a NaN does to an answer is proved only when you reduce a whole vector of F64s. The general proofs assume that there's no NaN, so they don't cover one in a summary, in an F32, or inside a record or a tuple.
+- What a NaN does to `min` and `max` is proved only for a whole vector of F64s, or of pairs of an F64 and an F32. The general proofs assume that there's no NaN, so they don't cover one in a summary or in any other type.
 - When your function is called, and with what, is proved on vectors of Ints, for a function that records its calls and may fail on any one. `fold`'s answer is proved only for a step that collects the values in a list. See proofs/calls.stet.
 - The results of `map`, `and_then`, `zip_with` and `sum`, and of a split's `fold` and `sum`, are proved only if your function changes nothing and uses no ports. That `sum` gives the total of its terms also needs a function that can't fail.
 - Your own claims about a total of integers, money or durations can rely on its being a List's `sum`. For a summary's totals in money or in an integer type of your own, that takes a short lemma, as `totals_in_tenths` in proofs/user_claims.stet shows.
@@ -156,6 +158,7 @@ The rules hold for any type of value and any reasons, including those that tie, 
 - That `mean` is right to an F64's last place, once each value is converted to an F64. It's compared with exact arithmetic, for Ints, floats of every size and money.
 - That a total of floats stays within its error, and that a NaN or an infinity gives what it does in a List's `sum`. It's compared with exact arithmetic, for floats of every size.
 - That a NaN makes `mean` NaN, and that in a summary's `min`, `max` and `mean` it makes just its own part's answer NaN.
+- What a NaN does to `min` and `max` in a summary, and in records, lists and other tuples.
 - `==`, printing, the sizes in a `SizeMismatch`, which of its two failures `first_present` gives, and the words of each failure.
 - That your function's failure reaches you unchanged.
 - Speed. test/long_columns.stet runs the main operations on five million positions, in up to as many parts. Memory was measured by hand.

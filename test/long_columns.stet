@@ -56,6 +56,19 @@ fn check_filling_by_window() {
   check("fill in one window", whole == column.fill_forward(1))
 }
 
+// Every other pair holds a NaN, and only the last of those isn't beaten.
+fn check_pairs_with_nans() {
+  var pairs = GapVec<(F64, F64), Fault>.of_values(
+    List.filled_by(size, at => (F64(at), if at % 2 == 0 { F64.nan() } else { 1.0 }))
+  )
+  pairs.push(:present((F64(size - 1), F64.nan())))
+  greatest = timed("max of pairs", () => pairs.max()).answer
+  check(
+    "max of pairs",
+    greatest is some((degrees, humidity)) and degrees == F64(size - 1) and humidity.is_nan(),
+  )
+}
+
 fn main() {
   (missed, broken) = (Cell.absent(:missed), Cell.absent(:broken))
   a = timed("of", () => repeated([:present(1), missed, :present(3), missed, broken]))
@@ -105,6 +118,7 @@ fn main() {
   check("a gap across many windows", one_gap.fill_forward(longest, width: 2) == one_gap)
 
   check_filling_by_window()
+  check_pairs_with_nans()
   check_many_parts()
   check_float_totals()
 }
