@@ -28,7 +28,7 @@
 - `mean` converts each value to an F64, and gives one of the two F64s around the true mean of those. So it doesn't drift on a long column, and is never outside their range. The conversion rounds, which shows where values cancel: the mean of 2^62 + 1 and -2^62 is 0, and that of $0.10, $0.20 and -$0.30 is 9e-18.
 - With a NaN or an infinity among its terms, `sum` gives what adding them in order does. Finite floats whose running total overflows give an infinity.
 - `sum` adds integers, money and durations in order, as a List's does, and a user's own claims can rely on that. So a running total of durations is clamped, and one of the others panics if it overflows.
-- `sum` adds integers that are narrower than Int as an Int.
+- `sum` adds plain integers that are narrower than Int as an Int. A type of the user's own, such as a `distinct i16`, isn't widened: the total keeps that type and panics if it leaves its range, so 154 readings of 213 panic. `sum(Int)` adds them as full integers.
 - `==` compares values as a List's does, so a vector that holds a NaN isn't equal to itself.
 - Printing is for people to read. It doesn't quote text, so the value "<missed>" looks like an absence.
 - There's no call that corrects many positions at once, and a loop of `set`s between present and absent takes quadratic time.

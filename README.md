@@ -55,7 +55,9 @@ A `Mask` is a vector of Bools whose absences are its unknowns, so `map` and `zip
 
 The max is a present value that no other is greater than, and it holds a NaN if any such value does. The min mirrors that. So a plain NaN, which compares with nothing, makes both NaN. But tuples and records compare field by field, so [(1, 2), (5, NaN), (9, 1)] has the min (1, 2) and the max (9, 1).
 
-A total of floats has the term's type, and doesn't drift. On up to 100 million finite terms, barring overflow, its error is at most a millionth of the total of their absolute values for F32s, and 10^-14 of it for F64s. A total of integers panics if it overflows, so for huge ones write `sum(i128)`.
+A total of floats has the term's type, and doesn't drift. On up to 100 million finite terms, barring overflow, its error is at most a millionth of the total of their absolute values for F32s, and 10^-14 of it for F64s.
+
+A total of integers panics if it overflows, so for huge ones write `sum(i128)`. Plain integers that are narrower than Int are added as Ints, but **a total in a type of your own keeps that type and its range.** With `type Tenths = distinct i16`, `sum(reading => reading)` panics once the running total passes 32,767, as it does for 154 readings of 213. Write `sum(Int)` to get 32,802.
 
 **Fill a growing column afresh from its raw readings each time.** A gap at the end is filled, and a filled position is an ordinary value from then on. So if you push onto a filled vector and fill it again, the limit starts over, and a dead probe's last value can be carried forever.
 

@@ -27,9 +27,10 @@ pub fn GapVec.fold<T, R, Answer, E>(
 }
 
 // Adds up `term` of each value, as in `sum(Int)` or `sum(order => order.price)`. The total has the
-// term's type, or is an Int if that's narrower, and like any `+`, it panics if it overflows. The
-// sum of no values is 0. On up to 100 million floats, the error is at most a millionth of the total
-// of their absolute values for F32s, and 10^-14 of it for F64s.
+// term's type, and like any `+`, it panics if it overflows. A plain integer that's narrower than
+// Int is added as an Int, but a distinct one isn't, so write `sum(Int)` for that. The sum of no
+// values is 0. On up to 100 million floats, the error is at most a millionth of the total of their
+// absolute values for F32s, and 10^-14 of it for F64s.
 pub fn GapVec.sum<T, R, N: Addable, E>(self, term: fn(T) -> N fails E) -> Reduced<N, R> fails E {
   claim if succeeds { accounts_for(result, self) }
   claim if succeeds {

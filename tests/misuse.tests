@@ -51,6 +51,17 @@ test "a sum that overflows panics, and doesn't wrap" {
   ) fails tasks.StopReport { .. }
 }
 
+type Tenths = distinct i16
+
+test "a total in the user's own narrow type isn't widened, so it can overflow" {
+  sim.allow_panics(2)
+  column = GapVec<Tenths, Why>.of_values(List.filled(154, Tenths(213)))
+  expect tasks.isolated(() => column.sum(reading => reading)) fails tasks.StopReport { .. }
+  expect tasks.isolated(
+    () => column.by_window(154).sum(Enough { too_few: :skipped }, reading => reading)
+  ) fails tasks.StopReport { .. }
+}
+
 fn refusal(columns: [Column]) -> Text {
   _ = first_present(columns) catch e { return "{e}" }
   "accepted"

@@ -32,6 +32,17 @@ type Usd = Decimal(2)
 
 test "money adds up exactly" { expect total_of<Usd>([0.10, 0.20, -0.30]) == 0.00 }
 
+type Tenths = distinct i16
+
+test "narrow readings of the user's own type can be added as Ints, as plain ones always are" {
+  plain = GapVec<i16, Why>.of_values(List.filled(154, i16(213)))
+  expect plain.sum(reading => reading).answer == 32_802
+
+  tenths = plain.map(reading => Tenths(reading))
+  expect tenths.sum(Int).answer == 32_802
+  expect tenths.by_window(154).sum(Enough { too_few: :refused }, Int).answers.values == [32_802]
+}
+
 // Rounding piles up over many like terms, so a column is drawn as long runs of them.
 type Repeats = Int where 0 <= it <= 2000
 data Run<N> { term: N, repeats: Repeats }
