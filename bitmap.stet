@@ -63,6 +63,8 @@ pub fn Bitmap.flip(edit self, at: Int) {
   }
 
   step = if @has(at) { -1 } else { 1 }
+
+  // The later counts stay in range. Without this, proving that `set` can't panic is a long search.
   prove every later in at / 64 + 1..@blocks.size {
     0 <= @blocks[later].set_before + step <= @size
   } by {

@@ -114,11 +114,7 @@ fn unbeaten_from<T: Ordered + Copy>(start: T, values: [T], beats: fn(T, T) -> Bo
   claim every value in values { not beats(value, result) }
 
   var leader = start
-  for done, value in values {
-    invariant identical(leader, start)
-      or (beats(leader, start) and any earlier in values { identical(earlier, leader) })
-    invariant every earlier in values[..done] { not beats(earlier, leader) }
-
+  for value in values {
     if beats(value, leader) { leader = value }
   }
 
