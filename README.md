@@ -134,7 +134,7 @@ A split holds a copy of the column, so its values have to be `Copy`, and you can
 - `first_present` takes the earliest value, and leaves a hole only where every vector has one.
 - A reduction counts each position once: as used if it's present, and otherwise under its own reason. `left_out` lists just the reasons that occur, in order of first occurrence, and `used` plus `left_out_total()` is the size.
 - For integers, money and durations, `sum` gives what a List's `sum` gives for the terms of the present values. A total of floats is only tested. `fold` hands each step's answer to the next.
-- `min` and `max` are present values. No present value is less than the min or greater than the max, and each holds a NaN if any value of which that's true does. `mean` depends on the present values alone, though its arithmetic is only tested. All three are none just when no value is present.
+- `min` and `max` are present values. No present value is less than the min or greater than the max. A max without a NaN is greater than every value that holds one, and the min mirrors that. `mean` depends on the present values alone, though its arithmetic is only tested. All three are none just when no value is present.
 - `by_window` and `by_group` make just the parts described above, each with its own positions in order, and `by_group` fails just when the sizes differ. A summary counts every position once: as a value of its part, under its own reason in its part, or as unplaced under the reason that survives.
 - A part has an answer just when it has enough values, and it's the answer that the same reduction gives on that part alone. A part without one shows the strongest of its own reasons and, if it has a value, `too_few`, the earliest in a tie. So no part shows a weaker reason than one of its own, and a part with no values shows one of its own.
 - If `too_few` isn't fillable and outranks your fillable reasons, filling a summary's answers never changes the answer or the hole of a part that has a value.
@@ -158,7 +158,7 @@ The rules hold for any type of value and any reasons, including those that tie, 
 
 ## What's only tested
 - That `mean` is right to an F64's last place, once each value is converted to an F64. It's compared with exact arithmetic, for Ints, floats of every size and money.
-- That a total of floats stays within its error, and that a NaN or an infinity gives what it does in a List's `sum`. It's compared with exact arithmetic, for floats of every size.
+- That a total of floats stays within its error, and that a NaN or an infinity gives what it does in a List's `sum`. It's compared with exact arithmetic, for floats of every size, and tried on 100 million terms.
 - That a NaN makes `mean` NaN, and that in a summary's `min`, `max` and `mean` it makes just its own part's answer NaN.
 - What a NaN does to `min` and `max` in a summary, and in records, lists and other tuples.
 - `==`, printing, the sizes in a `SizeMismatch`, which of its two failures `first_present` gives, and the words of each failure.
