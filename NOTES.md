@@ -1,7 +1,4 @@
 # Notes
-## Open questions about the spec
-- **May a proof about a summary's totals in the user's own type need a lemma?** The ticket "Thin windows, drifting totals and stray NaNs" says that whatever could be proved about whole-number totals still can. It can, but where a summary's totals are in a distinct integer type or in money, a claim that they equal a List's `sum` now takes a short lemma, and used to take none. README.md points to it. Doing without it would take a separate call for floats, or calling the user's function twice, since generic code can't ask whether a type is a float.
-
 ## Rules that must always hold
 1. Each position gives back what I put there: my value, or my reason for its absence.
 2. My functions are never called on an absent position.
