@@ -1,41 +1,6 @@
 // Summaries by group and by window, on worked examples.
-import gapvec { Enough, GapVec, PartCounts, Reason, SizeMismatch, Slot }
-
-// Thin is a "too few" that ranks below the fillable reason, and sparse is one that ranks above it.
-table Cause | level: Int {
-  thin      | 0
-  missed    | 1
-  skipped   | 1
-  refused   | 2
-  sparse    | 2
-  broken    | 3
-}
-
-Cause is Reason {
-  fn priority(self) -> Int { @level }
-  fn is_fillable(self) -> Bool { self == :missed }
-}
-
-// Reads words such as "1 missed 3". One that names a cause is an absence.
-fn words(text: Str) -> GapVec<Text, Cause> {
-  GapVec.of(text.words().map(word => {
-    if Cause.from_name(word) is some(cause) {
-      Slot<Text, Cause>.absent(cause)
-    } else {
-      :present(word)
-    }
-  }))
-}
-
-fn ints(text: Str) -> GapVec<Int, Cause> {
-  words(text).map(word => word.to_int() else panic("{word} isn't a number"))
-}
-
-fn floats(text: Str) -> GapVec<F64, Cause> { ints(text).map(number => F64(number)) }
-
-fn needing(count: Int = 0, percent: Int = 0) -> Enough<Cause> {
-  Enough { least_count: count, least_percent: percent, too_few: :thin }
-}
+import gapvec { Enough, GapVec, PartCounts, SizeMismatch, Slot }
+import ./written { Cause, floats, ints, needing, words }
 
 // Writes counts in their order, which a Map's `==` would ignore.
 fn listed(counts: Map<Cause, Int>) -> Text {
@@ -99,7 +64,7 @@ test "there has to be a key for each position" {
 
 test "a window's share is of its full width, and reaching it exactly is enough" {
   windows = ints("1 2 missed 3 4 missed broken 5 6 7").by_window(4)
-  (percent, expected) = each((50, "6 9 13"), (75, "6 broken thin"), (76, "missed broken thin"))
+  (percent, expected) = each((50, "6 9 13"), (75, "6 broken thin"), (76, "thin broken thin"))
   sums = windows.sum(needing(percent: percent), Int)
   expect sums.answers == ints(expected)
   expect described(sums.parts)
@@ -109,7 +74,7 @@ test "a window's share is of its full width, and reaching it exactly is enough" 
 test "a share isn't rounded" {
   windows = ints("1 missed 3").by_window(3)
   expect windows.max(needing(percent: 66)).answers == ints("3")
-  expect windows.max(needing(percent: 67)).answers == ints("missed")
+  expect windows.max(needing(percent: 67)).answers == ints("thin")
 }
 
 test "answers can be filled and summarized again" {
@@ -127,18 +92,25 @@ test "answers can be filled and summarized again" {
 
 test "a window where everything was missed can be filled, and one with a reading stays a hole" {
   windows = ints("18 20 missed missed 25 27 missed 40 30 31").by_window(2)
-  peaks = windows.max(Enough { least_percent: 75, too_few: :sparse }).answers
-  expect peaks == ints("20 missed 27 sparse 31")
-  expect peaks.fill_forward(1) == ints("20 20 27 sparse 31")
+  peaks = windows.max(needing(percent: 75)).answers
+  expect peaks == ints("20 missed 27 thin 31")
+  expect peaks.fill_forward(1) == ints("20 20 27 thin 31")
+}
 
-  // The priorities still decide where there's a reading.
-  expect windows.max(needing(percent: 75)).answers == ints("20 missed 27 missed 31")
+test "a too few that's ranked low only shows in a part with no stronger reason of its own" {
+  (column, width, least_percent, expected) = each(
+    ("18 20 missed missed 25 27 missed 40 30 31", 2, 75, "20 missed 27 missed 31"),
+    ("1 2 missed 3 4 missed broken 5 6 7", 4, 76, "missed broken faint"),
+    ("1 missed 3", 3, 67, "missed"),
+  )
+  peaks = ints(column).by_window(width).max(Enough { least_percent, too_few: :faint })
+  expect peaks.answers == ints(expected)
 }
 
 test "too few competes only in a group that has a value" {
   groups = ints("missed 5 broken missed 7 missed 9 broken").by_group(words("a b c a b b d d"))
-  sums = groups.sum(Enough { least_count: 3, too_few: :sparse }, Int)
-  expect sums.answers == ints("missed sparse broken broken")
+  sums = groups.sum(needing(count: 3), Int)
+  expect sums.answers == ints("missed thin broken broken")
   expect described(sums.parts) == [
     "a: 0 of 2 (missed 2)",
     "b: 2 of 3 (missed 1)",
@@ -148,9 +120,9 @@ test "too few competes only in a group that has a value" {
 }
 
 test "a short last window has too few only if it has a value" {
-  whole = Enough<Cause> { least_percent: 100, too_few: :sparse }
+  whole = needing(percent: 100)
   expect ints("1 2 missed").by_window(2).sum(whole, Int).answers == ints("3 missed")
-  expect ints("1 2 3").by_window(2).sum(whole, Int).answers == ints("3 sparse")
+  expect ints("1 2 3").by_window(2).sum(whole, Int).answers == ints("3 thin")
 }
 
 test "a part with no values has no sum, and the earliest of its own reasons wins a tie" {
@@ -187,7 +159,7 @@ test "a part's total may be too large for the values' own type" {
 
 test "a part without an answer isn't added up, so it can't overflow" {
   column = ints("{Int.max_value()} 1 missed 1 2 3")
-  expect column.by_window(3).sum(needing(count: 3), Int).answers == ints("missed 6")
+  expect column.by_window(3).sum(needing(count: 3), Int).answers == ints("thin 6")
 }
 
 test "a NaN is a value, and only touches its own part" {
