@@ -26,6 +26,8 @@ pub Why is Reason {
 pub type Cell = Slot<u8, Why>
 pub type Column = GapVec<u8, Why>
 
+pub type Usd = Decimal(2)
+
 // Sizes that reach into the bitmap's fourth block.
 pub type Length = Int where 0 <= it <= 200
 

@@ -1,7 +1,7 @@
 // How close `mean` comes to the true mean.
 import big { Integer }
 import gapvec { GapVec }
-import ./helpers { Why, exact }
+import ./helpers { Usd, Why, exact }
 
 fn mean_of<T: Number>(take values: List<T>) -> F64? {
   GapVec<T, Why>.of_values(values).mean().answer
@@ -58,8 +58,6 @@ test "the mean of floats is right to the last place" (runs: List<Run<F64>>) {
 test "so is the mean of Ints" (runs: List<Run<Int>>) { expect_true_mean(runs) }
 
 test "so is the mean of F32s" (runs: List<Run<F32>>) { expect_true_mean(runs) }
-
-type Usd = Decimal(2)
 
 test "so is the mean of money" (runs: List<Run<Usd>>) { expect_true_mean(runs) }
 

@@ -1,5 +1,5 @@
 import gapvec { GapVec, Reduced, Slot }
-import ./helpers { Cell, Column, Length, Why, cells, reasons_of, stretched, values_of }
+import ./helpers { Cell, Column, Length, Usd, Why, cells, reasons_of, stretched, values_of }
 
 fn expect_counts<Answer>(reduced: Reduced<Answer, Why>, slots: [Cell]) {
   reasons = reasons_of(slots)
@@ -81,8 +81,6 @@ test "reductions of signed values agree with a plain loop" (
   expect eighths.max().answer == greatest.map(value => F64(value) / 8.0)
   expect eighths.mean().answer == mean.map(value => value / 8.0)
 }
-
-type Usd = Decimal(2)
 
 test "money and text can be reduced too" {
   balances = GapVec<Usd, Why>.of_optionals([1.50, none, -2.25], :refused)

@@ -1,7 +1,7 @@
 // How close `sum` comes to the true total.
 import big { Integer }
 import gapvec { Enough, GapVec }
-import ./helpers { Why, exact }
+import ./helpers { Usd, Why, exact }
 
 fn total_of<N: Addable>(take terms: List<N>) -> N {
   GapVec<N, Why>.of_values(terms).sum(term => term).answer
@@ -27,8 +27,6 @@ test "an infinity or a NaN settles the total" {
   expect total_of<F64>([infinity, -infinity]).is_nan()
   expect total_of<F64>([1.0, 0.0 / 0.0, 2.0]).is_nan()
 }
-
-type Usd = Decimal(2)
 
 test "money adds up exactly" { expect total_of<Usd>([0.10, 0.20, -0.30]) == 0.00 }
 

@@ -1,5 +1,6 @@
 // Summaries by group and by window, on worked examples.
 import gapvec { Enough, GapVec, PartCounts, SizeMismatch, Slot }
+import ./helpers { Usd }
 import ./written { Cause, floats, ints, needing, words }
 
 // Writes counts in their order, which a Map's `==` would ignore.
@@ -157,6 +158,13 @@ test "a part's total may be too large for the values' own type" {
   expect bytes.by_window(2).sum(needing(), value => value).answers == ints("300")
 }
 
+test "a group's total of F32s keeps what each addition would round off" {
+  readings = GapVec<F32, Cause>.of_optionals([16_777_216.0, 0.5, 1.0, none, 1.0, 0.25], :missed)
+  totals = readings.by_group(words("a b a a a b")).sum(needing(), reading => reading)
+  expect totals.parts.map(part => part.label) == ["a", "b"]
+  expect totals.answers == GapVec.of_values([16_777_218.0, 0.75])
+}
+
 test "a part without an answer isn't added up, so it can't overflow" {
   column = ints("{Int.max_value()} 1 missed 1 2 3")
   expect column.by_window(3).sum(needing(count: 3), Int).answers == ints("thin 6")
@@ -169,8 +177,6 @@ test "a NaN is a value, and only touches its own part" {
     expect summary.answers.values[0].is_nan() and summary.answers.values[1] == 3.0
   }
 }
-
-type Usd = Decimal(2)
 
 test "money and text can be summarized too" {
   balances = GapVec<Usd, Cause>.of_values([1.50, -2.25, 4.00]).by_window(2)
