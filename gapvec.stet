@@ -3,8 +3,9 @@
 
 pub module
 
-part parts/combine, parts/masks, parts/first_present, parts/fill, parts/reduce
-part parts/total, parts/split, parts/summary
+part parts/combine, parts/masks, parts/first_present, parts/fill
+part parts/reduce, parts/counts, parts/total, parts/extremes, parts/mean
+part parts/split, parts/summary
 
 import math { ExactSum }
 import ./bitmap { Bitmap }
