@@ -6,8 +6,9 @@ fn mean_of<T: Number>(values: [T]) -> F64? {
   mean = scaled_mean(values, 1.0)
   if mean.is_finite() { return mean }
 
-  // The total of huge floats can overflow where their mean doesn't. Scaling by a power of two only
-  // rounds values that are too small to matter beside such a total.
+  // The total of huge floats can overflow where their mean doesn't. A list has at most 2^56 values,
+  // so dividing each by 2^57 keeps their total within half of the largest F64. Scaling by a power
+  // of two only rounds values that are too small to matter beside such a total.
   scale = F64(1 << 57)
   scaled_mean(values, 1.0 / scale) * scale
 }

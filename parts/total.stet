@@ -47,6 +47,8 @@ fn rounding_error<N: Addable>(a: N, b: N) -> N {
   if is_finite(error) { error } else { 0 }
 }
 
+// Only floats have an `is_finite` method, so generic code subtracts. Any finite number minus itself
+// is 0, where an infinity or a NaN gives a NaN.
 fn is_finite<N: Addable>(number: N) -> Bool { number - number == 0 }
 
 // A proof can ask whether a call returns, but not whether a `+` does.
