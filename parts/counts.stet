@@ -6,7 +6,7 @@ fn GapVec.with_counts<T, R, Answer>(self, take answer: Answer) -> Reduced<Answer
   claim identical(result.answer, old answer)
 
   proof packing_keeps_order(self)
-  proof packing_keeps_counts(self, @size)
+  proof counts_are_of_slots(@contents())
   Reduced { answer, used: @values.size, left_out: count_reasons(@reasons) }
 }
 
@@ -37,19 +37,14 @@ pub spec fn lists_counts<R: Reason>(counts: Map<R, Int>, reasons: [R]) -> Bool {
     }
 }
 
-// Each position is counted once: as used if it's present, and otherwise under its own reason. Only
-// the reasons that occur are listed, in order of first occurrence.
+// Each position is counted once: as used if it's present, and otherwise under its own reason.
 pub spec fn accounts_for<Answer, T: Owned, R: Reason>(
   reduced: Reduced<Answer, R>,
   vector: GapVec<T, R>,
 ) -> Bool {
   reduced.used == vector.contents().count(slot => slot is :present(_))
-    and reduced.used + reduced.left_out.values().sum() == vector.size
-    and identical(reduced.left_out.keys(), first_occurrences(vector.absent_reasons()))
-    and every reason: R {
-      (reduced.left_out.get(reason) else 0)
-        == vector.contents().count(slot => slot is :absent(found) and found == reason)
-    }
+    and reduced.used + vector.absent_reasons().size == vector.size
+    and lists_counts(reduced.left_out, vector.absent_reasons())
 }
 
 // The items, without any that has come before.
@@ -60,23 +55,13 @@ pub spec fn first_occurrences<K: Key>(items: [K]) -> [K] {
   if before.has(last) { before } else { before + [last] }
 }
 
-// Counting in the packed lists gives the same as counting the positions before `end`.
-proof fn packing_keeps_counts<T: Owned, R: Reason>(vector: GapVec<T, R>, end: Int) {
-  require 0 <= end <= vector.size
-  decreases end
-
-  spec rank = vector.presence.rank(end)
-  claim 0 <= end - rank <= vector.reasons.size
-  claim vector.contents()[..end].count(slot => slot is :present(_)) == rank
+// Counting the values or the reasons gives the same as counting the slots that hold them.
+proof fn counts_are_of_slots<T: Owned, R: Reason>(slots: [Slot<T, R>]) {
+  claim values_in(slots).size == slots.count(slot => slot is :present(_))
   claim every reason: R {
-    vector.contents()[..end].count(slot => slot is :absent(found) and found == reason)
-      == vector.reasons[..end - rank].count(each => each == reason)
+    reasons_in(slots).count(each => each == reason)
+      == slots.count(slot => slot is :absent(found) and found == reason)
   }
 
-  if end > 0 {
-    packing_keeps_counts(vector, end - 1)
-    bitmap.rank_steps(vector.presence, end - 1)
-    bitmap.rank_is_an_index(vector.presence, end - 1)
-    prove identical(vector.contents()[end - 1], vector.unpacked(end - 1))
-  }
+  if slots.size > 0 { counts_are_of_slots(slots[..slots.size - 1]) }
 }
