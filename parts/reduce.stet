@@ -37,26 +37,9 @@ pub fn GapVec.sum<T, R, N: Addable, E>(self, term: fn(T) -> N fails E) -> Reduce
     if never_rounds<N>() { identical(result.answer, @present_values().sum(term)) }
   }
 
-  // A generic `sum` in a claim has no value unless it fits its type, so a proof that can't see this
-  // call's loop, such as one about a summary, also has to be told that it does. These three say so.
-  // The terms are described both ways, since either alone leaves some users' proofs unfound.
-  claim running_totals_are_exact()
-  claim if succeeds {
-    every value in @present_values() { term(value) returns _ }
-  }
-
-  claim if succeeds {
-    if never_rounds<N>() {
-      any terms: List<N> {
-        terms.size == @present_values().size
-          and (every at, value in @present_values() {
-            term(value) returns made and identical(made, terms[at])
-          })
-          and identical(terms, @present_values().map(term))
-          and identical(some(result.answer), running_total(terms))
-      }
-    }
-  }
+  // These two only serve users' proofs, as parts/total.stet explains.
+  claim if succeeds { has_every_term(@present_values(), term) }
+  claim if succeeds { is_running_total(result.answer, @present_values(), term) }
 
   proof packing_keeps_order(self)
   @with_counts(total_of(@values, term))

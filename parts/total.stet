@@ -5,8 +5,6 @@ part of gapvec
 // The running total is kept as two numbers, in which `low` is what `high` had to round off. A step
 // then loses at most 2^-47 of the total for F32s, which comes to 0.72 millionths in 100 million
 // steps. Adding up the rounding errors apart wouldn't do, since that total would drift in its turn.
-//
-// This is inline so that a user's proof can follow the loop with their own type.
 inline fn total_of<T, N: Addable, E>(values: [T], term: fn(T) -> N fails E) -> N fails E {
   proof floats_round()
   var high: N = 0, low: N = 0, uncorrected: N = 0
@@ -57,6 +55,33 @@ fn plus<N: Addable>(a: N, b: N) -> N { a + b }
 // Of the types that can be added, only the floats have a value that isn't equal to itself.
 pub inline spec fn never_rounds<N: Addable>() -> Bool {
   every number: N { number == number }
+}
+
+// The rest of this file only serves proofs. In a generic claim, a List's `sum` has no value unless
+// each term has one and the total fits its type. A proof about one vector learns that by following
+// the loop in `total_of`, which is inline for that reason. A proof about a summary can't see the
+// loop, so `GapVec.sum` tells it, by claiming `has_every_term` and `is_running_total`. The package
+// can't name a user's own type, so there the user adds a lemma like the three at the end.
+
+pub inline spec fn has_every_term<T, N: Addable, E>(values: [T], term: fn(T) -> N fails E) -> Bool {
+  every value in values { term(value) returns _ }
+}
+
+// The terms are described both ways, since either alone leaves some users' proofs unfound.
+pub inline spec fn is_running_total<T, N: Addable>(
+  total: N,
+  values: [T],
+  term: fn(T) -> N,
+) -> Bool {
+  running_totals_are_exact()
+    and if never_rounds<N>() {
+      any terms: List<N> {
+        terms.size == values.size
+          and (every at, value in values { identical(term(value), terms[at]) })
+          and identical(terms, values.map(term))
+          and identical(some(total), running_total(terms))
+      }
+    }
 }
 
 // The terms added up in order, or none if that overflows.
