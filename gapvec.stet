@@ -3,7 +3,7 @@
 
 pub module
 
-part parts/combine, parts/masks, parts/first_present, parts/fill
+part parts/survival, parts/combine, parts/masks, parts/first_present, parts/fill
 part parts/reduce, parts/counts, parts/total, parts/extremes, parts/mean
 part parts/split, parts/summary
 

@@ -1,4 +1,4 @@
-// Applies the user's functions to one vector or two, and says what happens when absences meet.
+// Applies the user's functions to one vector or two.
 part of gapvec
 
 // Vectors that are combined position by position have to be the same size.
@@ -12,13 +12,6 @@ SizeMismatch is Shown {
 
 fn check_size(expected: Size, found: Size) fails SizeMismatch {
   if found != expected { fail SizeMismatch { expected, found } }
-}
-
-// Returns the reason that's left when two absences meet. In a tie, that's the first.
-pub fn surviving_reason<R: Reason>(first: R, second: R) -> R {
-  claim survives(result, first, second)
-
-  if second.priority() > first.priority() { second } else { first }
 }
 
 // Calls `transform` once with each present value, in order. The absences stay as they are.
@@ -105,7 +98,7 @@ pub fn GapVec.zip_with<T, R, U: Owned, V: Owned, E>(
         (:present(a), :present(b)) => identical(slot, :present(combine(a, b)))
         (:present(_), :absent(reason)) | (:absent(reason), :present(_)) =>
           identical(slot, :absent(reason))
-        (:absent(a), :absent(b)) => slot is :absent(reason) and survives(reason, a, b)
+        (:absent(a), :absent(b)) => slot is :absent(reason) and is_strongest(reason, [a, b])
       }
     }
   }
@@ -121,11 +114,4 @@ pub fn GapVec.zip_with<T, R, U: Owned, V: Owned, E>(
   }
 
   out
-}
-
-// The survivor is one of the two reasons, neither outranks it, and the first wins a tie.
-pub spec fn survives<R: Reason>(survivor: R, first: R, second: R) -> Bool {
-  survivor.priority() >= first.priority()
-    and survivor.priority() >= second.priority()
-    and identical(survivor, if survivor.priority() == first.priority() { first } else { second })
 }

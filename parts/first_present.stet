@@ -38,23 +38,26 @@ fn first_present_at<T: Owned + Copy, R: Reason>(
   claim is_first_present(result, vectors, position)
 
   var best = vectors[0].copy_at(position)
-  spec var source = 0
+
+  // The reasons that have met so far.
+  spec var met: [R] = if best is :absent(reason) { [reason] } else { [] }
   for next in 1..vectors.size {
-    invariant 0 <= source < next and identical(best, vectors[source].contents()[position])
-    invariant every other in 0..next {
-      beats(best, vectors[other].contents()[position], other < source)
+    invariant if best is :absent(so_far) {
+      are_reasons_at(met, vectors[..next], position) and is_strongest(so_far, met)
+    } else {
+      is_earliest_value(best, vectors, position)
     }
 
     :absent(so_far) = best else break
     slot = vectors[next].copy_at(position)
-    spec source = if beats(slot, :absent(so_far), true) { next } else { source }
+    spec met = if slot is :absent(reason) { met + [reason] } else { met }
     best = if slot is :absent(reason) { :absent(surviving_reason(so_far, reason)) } else { slot }
   }
 
   best
 }
 
-// The slot comes from one of the vectors, and beats what all the others have at that position.
+// The slot is the earliest value at that position. If there's none, it's the strongest reason.
 pub spec fn is_first_present<T: Owned, R: Reason>(
   slot: Slot<T, R>,
   vectors: [GapVec<T, R>],
@@ -64,26 +67,37 @@ pub spec fn is_first_present<T: Owned, R: Reason>(
 
   require every vector in vectors { 0 <= position < vector.size }
 
-  any source in 0..vectors.size {
-    identical(slot, vectors[source].contents()[position]) and every other in 0..vectors.size {
-      beats(slot, vectors[other].contents()[position], other < source)
+  match slot {
+    :present(_) => is_earliest_value(slot, vectors, position)
+    :absent(reason) => any reasons: List<R> {
+      are_reasons_at(reasons, vectors, position) and is_strongest(reason, reasons)
     }
   }
 }
 
-// A value beats any absence, and a higher priority beats a lower one. The earlier wins a tie.
-pub spec fn beats<T: Owned, R: Reason>(
-  winner: Slot<T, R>,
-  rival: Slot<T, R>,
-  is_rival_earlier: Bool,
+// The slot comes from one of the vectors, and all of those before that one are absent there.
+pub spec fn is_earliest_value<T: Owned, R: Reason>(
+  slot: Slot<T, R>,
+  vectors: [GapVec<T, R>],
+  position: Int,
 ) -> Bool {
-  match (winner, rival) {
-    (:present(_), :present(_)) => not is_rival_earlier
-    (:present(_), :absent(_)) => true
-    (:absent(_), :present(_)) => false
-    (:absent(kept), :absent(lost)) => {
-      kept.priority() > lost.priority()
-        or (kept.priority() == lost.priority() and not is_rival_earlier)
-    }
+  require every vector in vectors { 0 <= position < vector.size }
+
+  any source in 0..vectors.size {
+    identical(slot, vectors[source].contents()[position])
+      and every earlier in 0..source { vectors[earlier].contents()[position] is :absent(_) }
+  }
+}
+
+// Every vector is absent at that position, for these reasons in order.
+pub spec fn are_reasons_at<T: Owned, R: Reason>(
+  reasons: [R],
+  vectors: [GapVec<T, R>],
+  position: Int,
+) -> Bool {
+  require every vector in vectors { 0 <= position < vector.size }
+
+  reasons.size == vectors.size and every at, vector in vectors {
+    vector.contents()[position] is :absent(own) and identical(own, reasons[at])
   }
 }

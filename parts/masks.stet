@@ -93,7 +93,7 @@ pub spec fn is_joined<R: Reason>(
         == (a == :present(not decisive) and b == :present(not decisive))
       and if flag is :absent(reason) {
         if a is :absent(first) and b is :absent(second) {
-          survives(reason, first, second)
+          is_strongest(reason, [first, second])
         } else {
           flag == a or flag == b
         }
@@ -153,7 +153,7 @@ pub spec fn filtered<T: Owned, R: Reason>(
     :absent(doubt) => match unknown {
       :drop => before
       :keep => before + [slot]
-      :mark_absent => if slot is :absent(own) and own.priority() >= doubt.priority() {
+      :mark_absent => if slot is :absent(own) and is_strongest(own, [own, doubt]) {
         before + [slot]
       } else {
         before + [Slot<T, R>.absent(doubt)]

@@ -156,7 +156,7 @@ pub spec fn unplaced_reasons<K: Owned, T: Owned, R: Reason>(
   if end == 0 { return [] }
   before = unplaced_reasons(column, keys, end - 1)
   :absent(reason) = keys.contents()[end - 1] else return before
-  if column.contents()[end - 1] is :absent(own) and own.priority() >= reason.priority() {
+  if column.contents()[end - 1] is :absent(own) and is_strongest(own, [own, reason]) {
     before + [own]
   } else {
     before + [reason]

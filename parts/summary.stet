@@ -155,29 +155,8 @@ fn GapVec.reason_for_no_answer(self, too_few: R) -> R {
   claim is_strongest(result, competing_reasons(self, too_few))
 
   proof packing_keeps_order(self)
-  if not @values.is_empty() { return strongest_reason(@reasons, too_few) }
-  strongest_reason(@reasons[..@size - 1], @reasons[@size - 1])
-}
-
-// Returns the reason with the highest priority. The earliest wins a tie, and `last` comes last.
-fn strongest_reason<R: Reason>(reasons: [R], last: R) -> R {
-  claim is_strongest(result, reasons + [last])
-
-  spec all = reasons + [last]
-  var strongest = last
-  spec var source = reasons.size
-  for at, reason in reverse reasons {
-    // Of the reasons from `at` on, the one at `source` is the earliest that none outranks.
-    invariant at <= source < all.size
-      and identical(strongest, all[source])
-      and (every other in at..all.size { all[other].priority() <= strongest.priority() })
-      and every other in at..source { all[other].priority() < strongest.priority() }
-
-    spec source = if reason.priority() >= strongest.priority() { at } else { source }
-    strongest = surviving_reason(reason, strongest)
-  }
-
-  strongest
+  own = strongest_reason(@reasons) else return too_few
+  if @values.is_empty() { own } else { surviving_reason(own, too_few) }
 }
 
 fn Part.counts<Label: Copy, T, R>(self) -> PartCounts<Label, R> {
@@ -247,15 +226,4 @@ pub spec fn has_enough<T: Owned, R: Reason>(
   count > 0
     and count >= enough.least_count
     and 100 * count >= enough.least_percent * (width else vector.size)
-}
-
-// The reason is one of these. None of them outranks it, and it outranks all that come before it.
-pub spec fn is_strongest<R: Reason>(reason: R, reasons: [R]) -> Bool {
-  opaque
-
-  any source in 0..reasons.size {
-    identical(reason, reasons[source])
-      and (every other in 0..reasons.size { reasons[other].priority() <= reason.priority() })
-      and every earlier in 0..source { reasons[earlier].priority() < reason.priority() }
-  }
 }
