@@ -147,7 +147,7 @@ The rules hold for any type of value and any reasons, including those that tie, 
 - When your function is called, and with what, is proved on vectors of Ints, for a function that records its calls and may fail on any one. `fold`'s answer is proved only for a step that collects the values in a list. See proofs/calls.stet.
 - The results of `map`, `and_then`, `zip_with` and `sum`, and of a split's `fold` and `sum`, are proved only if your function changes nothing and uses no ports. That `sum` gives the total of its terms also needs a function that can't fail.
 - Your own claims about a total of integers, money or durations can rely on its being a List's `sum`. For a summary's totals in money or in an integer type of your own, that takes a short lemma, as `totals_in_tenths` in proofs/user_claims.stet shows.
-- Two rules about filling are proved on vectors of Ints: that its windows are `by_window`'s, and that one window is the same as no width. See proofs/fill_by_window.stet.
+- Two rules about filling are proved on vectors of Ints: that its windows are `by_window`'s, and that one window is the same as no width. See proofs/filling.stet.
 - The rule about filling a summary's answers is proved for the `max` of Ints, filled without a width. See proofs/summaries.stet.
 - Ending without a panic is proved on vectors of Ints, with one sample function for each call and an i128 total for `sum`. It leaves out `left_out_total`, `==` and printing, and running out of memory. See proofs/no_panics.stet.
 

@@ -1,7 +1,7 @@
 // This file is only here for its proofs, and the package's users can't import it. It has the
 // rules that are about several calls, or about a particular function that's passed in.
 part proofs/any_types, proofs/calls, proofs/no_panics, proofs/user_claims, proofs/summaries
-part proofs/fill_by_window
+part proofs/filling
 
 import ./gapvec {
   Enough, GapVec, Reason, Reduced, SizeMismatch, Slot, Split, Summary, is_gap, surviving_reason,
@@ -29,76 +29,6 @@ pub proof fn no_order_hides_a_reason(a: AnyReason, b: AnyReason, c: AnyReason) {
   claim surviving_reason(a, b).level == max(a.level, b.level)
   claim if a.level != b.level { surviving_reason(a, b) == surviving_reason(b, a) }
   claim surviving_reason(surviving_reason(a, b), c) == surviving_reason(a, surviving_reason(b, c))
-}
-
-// What filling does to any one position, from the side of someone who reads the result.
-pub fn filling_invents_nothing(column: Column, max_gap: Int, position: Int) -> Column {
-  require max_gap >= 0, 0 <= position < column.size
-
-  spec before = column.contents()
-  spec start = run_start(column, position)
-  spec end = run_end(column, position)
-  claim result.size == column.size
-
-  // It never hides an absence that wasn't fillable, and never makes up a value or uses a stale one:
-  // what it puts in is the latest value, from at most `max_gap` positions earlier.
-  claim if result.contents()[position] != before[position] {
-    before[position] is :absent(reason)
-      and reason.fillable
-      and result.contents()[position] is :present(_)
-      and any source in 0..position {
-        position - source <= max_gap
-          and before[source] == result.contents()[position]
-          and every between in source + 1..position { before[between] is :absent(_) }
-      }
-  }
-
-  // It never fills a gap in part: two absences that touch are both filled, or neither is.
-  claim if position > 0 and before[position - 1] is :absent(_) and before[position] is :absent(_) {
-    (result.contents()[position - 1] is :present(_)) == (result.contents()[position] is :present(_))
-  }
-
-  // It never leaves a hole without cause: there was no value to carry, or the gap was too long, or
-  // something in it wasn't fillable.
-  claim if result.contents()[position] is :absent(_) {
-    before[position] is :absent(_)
-      and (start == 0
-        or end - start > max_gap
-        or any at in start..end { before[at] is :absent(reason) and not reason.fillable })
-  }
-
-  filled = column.fill_forward(max_gap)
-  prove if before[position] is :absent(_) { is_gap(before, start, end) }
-
-  filled
-}
-
-// Where the run of absences that ends just before this position starts.
-spec fn run_start(column: Column, position: Int) -> Int {
-  require 0 <= position <= column.size
-  claim 0 <= result <= position and (result == 0 or column.contents()[result - 1] is :present(_))
-  claim every at in result..position { column.contents()[at] is :absent(_) }
-
-  if position == 0 or column.contents()[position - 1] is :present(_) {
-    position
-  } else {
-    run_start(column, position - 1)
-  }
-}
-
-// Where the run of absences that starts at this position ends.
-spec fn run_end(column: Column, position: Int) -> Int {
-  require 0 <= position <= column.size
-  decreases column.size - position
-  claim position <= result <= column.size
-  claim result == column.size or column.contents()[result] is :present(_)
-  claim every at in position..result { column.contents()[at] is :absent(_) }
-
-  if position == column.size or column.contents()[position] is :present(_) {
-    position
-  } else {
-    run_end(column, position + 1)
-  }
 }
 
 pub fn count_of_values(column: Column) -> Reduced<Int, AnyReason> {

@@ -25,7 +25,7 @@ pub fn GapVec.fill_forward<T: Copy, R>(
   claim every start in 0..@size {
     every end in start + 1..=@size {
       if is_gap(before, start, end) {
-        follows_window_rule(before, result.contents(), start, end, max_gap, width)
+        follows_fill_rule(before, result.contents(), start, end, max_gap, width)
       }
     }
   }
@@ -45,7 +45,7 @@ pub fn GapVec.fill_forward<T: Copy, R>(
     invariant every from in 0..out.size {
       every to in from + 1..=out.size {
         if is_gap(before, from, to) {
-          follows_window_rule(before, out.contents(), from, to, max_gap, width)
+          follows_fill_rule(before, out.contents(), from, to, max_gap, width)
         }
       }
     }
@@ -66,7 +66,7 @@ fn GapVec.copy_gap<T: Copy, R>(self, edit out: GapVec<T, R>, max_gap: GapLimit, 
   proved require out.size == 0 or @contents()[out.size - 1] is :present(_)
 
   claim is_gap(@contents(), old out.size, out.size)
-  claim follows_window_rule(@contents(), out.contents(), old out.size, out.size, max_gap, width)
+  claim follows_fill_rule(@contents(), out.contents(), old out.size, out.size, max_gap, width)
   claim every position in 0..old out.size {
     identical(out.contents()[position], (old out).contents()[position])
   }
@@ -102,11 +102,7 @@ fn GapVec.gap_end(self, start: Int) -> Int {
 fn GapVec.may_fill(self, start: Int, end: Int, max_gap: GapLimit, width: Width) -> Bool {
   require 0 <= start <= end <= @size
 
-  claim result
-    == (start > 0
-      and end - start <= max_gap
-      and in_same_window(start - 1, end - 1, width)
-      and all_fillable(@contents(), start, end))
+  claim result == qualifies(@contents(), start, end, max_gap, width)
 
   if start == 0 or end - start > max_gap { return false }
 
@@ -129,26 +125,30 @@ pub spec fn all_fillable<T: Owned, R: Reason>(slots: [Slot<T, R>], start: Int, e
   every position in start..end { slots[position] is :absent(reason) and reason.is_fillable() }
 }
 
-// A gap that qualifies is filled throughout, and one that doesn't is untouched throughout.
-pub spec fn follows_fill_rule<T: Owned, R: Reason>(
-  before: [Slot<T, R>],
-  after: [Slot<T, R>],
+pub spec fn in_same_window(first: Int, second: Int, width: Int) -> Bool {
+  require width >= 1
+
+  first / width == second / width
+}
+
+// The gap has a value before it, fits the limit, ends in that value's window and is all fillable.
+pub spec fn qualifies<T: Owned, R: Reason>(
+  slots: [Slot<T, R>],
   start: Int,
   end: Int,
   max_gap: Int,
+  width: Int,
 ) -> Bool {
-  require 0 <= start <= end <= before.size, end <= after.size
+  require 0 <= start <= end <= slots.size, width >= 1
 
-  if start > 0 and end - start <= max_gap and all_fillable(before, start, end) {
-    every position in start..end { identical(after[position], before[start - 1]) }
-  } else {
-    every position in start..end { identical(after[position], before[position]) }
-  }
+  start > 0
+    and end - start <= max_gap
+    and in_same_window(start - 1, end - 1, width)
+    and all_fillable(slots, start, end)
 }
 
-// A gap that's wholly in the window of the value before it follows the usual rule, and any other is
-// untouched throughout.
-pub spec fn follows_window_rule<T: Owned, R: Reason>(
+// A gap that qualifies is filled throughout, and one that doesn't is untouched throughout.
+pub spec fn follows_fill_rule<T: Owned, R: Reason>(
   before: [Slot<T, R>],
   after: [Slot<T, R>],
   start: Int,
@@ -158,15 +158,9 @@ pub spec fn follows_window_rule<T: Owned, R: Reason>(
 ) -> Bool {
   require 0 <= start <= end <= before.size, end <= after.size, width >= 1
 
-  if start > 0 and in_same_window(start - 1, end - 1, width) {
-    follows_fill_rule(before, after, start, end, max_gap)
+  if qualifies(before, start, end, max_gap, width) {
+    every position in start..end { identical(after[position], before[start - 1]) }
   } else {
     every position in start..end { identical(after[position], before[position]) }
   }
-}
-
-pub spec fn in_same_window(first: Int, second: Int, width: Int) -> Bool {
-  require width >= 1
-
-  first / width == second / width
 }

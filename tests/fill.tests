@@ -96,7 +96,7 @@ test "any width from 1 to the largest Int will do" {
   expect drawn("").fill_forward(1, width) == drawn("")
 }
 
-// Only the first window's share of it could be filled. See the open question in NOTES.md.
+// Only the first window's share of it could be filled, and no gap is filled in part.
 test "a gap that runs on into the next window is left whole" {
   column = drawn(each("12..56", "12.x56", "12....", "1.......9"))
   expect column.fill_forward(each(1, 2, Int.max_value()), width: 3) == column
