@@ -67,7 +67,7 @@ pub fn spread(high: Column, low: Column) -> Column {
   high.zip_with(low, (a, b) => a - b)
 }
 
-pub fn total_of_doubles(column: Column) -> Int {
+pub fn column_total_of_doubles(column: Column) -> Int {
   claim result == column.present_values().sum(value => value * 2)
 
   column.sum(value => value * 2).answer
@@ -102,7 +102,10 @@ pub fn positions_multiplied(column: Column) -> Int {
   column.fold(1, (product, value) => product * value).used
 }
 
-pub fn totals_of_doubles(split: Split<Int, Int, AnyReason>, enough: Enough<AnyReason>) -> Column {
+pub fn part_totals_of_doubles(
+  split: Split<Int, Int, AnyReason>,
+  enough: Enough<AnyReason>,
+) -> Column {
   claim result.size == split.parts.size
   claim every index, slot in result.contents() {
     if slot is :present(total) {
