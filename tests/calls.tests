@@ -1,11 +1,9 @@
 // The user's function is called once for each value, in order, and not again after it fails. Each
 // call that takes such a function has a case in `Operation`.
 import gapvec { Enough }
-import ./helpers { Cell, Column, Length, Why, cells, values_of }
+import ./helpers { Cell, Column, Length, Stopped, Why, cells, values_of }
 
 type Operation = map | and_then | zip_with | fold | sum | fold_parts | sum_parts
-
-data Stopped {}
 
 // Stands in for the user's function. It keeps what it's given, and fails on one chosen call.
 data Recorder { seen: List<u8> = [], failing_call: Int? = none }

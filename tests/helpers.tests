@@ -1,4 +1,4 @@
-// What the tests share: a set of reasons, a way to get vectors that span several blocks, and
+// What the tests share: reasons and other types, a way to get vectors that span several blocks, and
 // models.
 import big { Integer }
 import gapvec { GapVec, Reason, Slot }
@@ -26,7 +26,14 @@ pub Why is Reason {
 pub type Cell = Slot<u8, Why>
 pub type Column = GapVec<u8, Why>
 
+// Types that a user might declare for their values, and a failure of their own function.
 pub type Usd = Decimal(2)
+pub type Tenths = distinct i16
+pub data Stopped {}
+
+// Rounding piles up over many like values, so a column of floats is drawn as long runs of them.
+pub type Repeats = Int where 0 <= it <= 2000
+pub data Run<T> { value: T, repeats: Repeats }
 
 // Sizes that reach into the bitmap's fourth block.
 pub type Length = Int where 0 <= it <= 200
@@ -46,6 +53,12 @@ pub fn values_of(slots: [Cell]) -> List<u8> {
 
 pub fn reasons_of(slots: [Cell]) -> List<Why> {
   slots.filter_map(slot => if slot is :absent(reason) { reason } else { none })
+}
+
+// Checks that just these reasons are listed, in order of first occurrence, each with its count.
+pub fn expect_listed(counts: Map<Why, Int>, reasons: [Why]) {
+  expect counts.keys() == Set.of(reasons).keys()
+  for reason, count in counts { expect count == reasons.count(each => each == reason) }
 }
 
 // The model of absences meeting: the first of the reasons that have the highest priority.

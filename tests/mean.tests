@@ -1,7 +1,7 @@
 // How close `mean` comes to the true mean.
 import big { Integer }
 import gapvec { GapVec }
-import ./helpers { Usd, Why, exact }
+import ./helpers { Run, Usd, Why, exact }
 
 fn mean_of<T: Number>(take values: List<T>) -> F64? {
   GapVec<T, Why>.of_values(values).mean().answer
@@ -22,9 +22,6 @@ test "large values that cancel don't wipe out a small one" {
   expect mean_of<F64>([1.0e308, 1.0e308, 5.0 * F64.smallest_normal(), -1.0e308, -1.0e308])
     == F64.smallest_normal()
 }
-
-// Rounding piles up over many like values, so a column is drawn as runs of them.
-data Run<T> { value: T, repeats: u8 }
 
 // The true mean is strictly between the answer's two neighbors. So the answer is exact if an F64
 // can be, and is never outside the range of the values.
@@ -73,7 +70,7 @@ test "so is a mean at either end of the floats' range" (runs: List<Run<Int>>) {
 }
 
 test "so is a mean whose total only just fits, or only just doesn't" {
-  repeats = u8(each(1..50))
+  repeats = each(1..50)
   share = F64.max_value() / F64(repeats)
   value = each(1.0, -1.0) * share.nextafter(each(0.0, share, F64.max_value()))
   expect_true_mean([Run { value, repeats }])

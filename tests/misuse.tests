@@ -2,7 +2,7 @@
 import gapvec { Enough, GapVec, first_present }
 import sim
 import tasks
-import ./helpers { Column, Why }
+import ./helpers { Column, Tenths, Why }
 
 // The bitmap has room for positions past the end, so only the check keeps them from being read.
 test "reading or replacing a position that's out of range panics" {
@@ -50,8 +50,6 @@ test "a sum that overflows panics, and doesn't wrap" {
     () => column.by_window(2).sum(Enough { too_few: :skipped }, Int)
   ) fails tasks.StopReport { .. }
 }
-
-type Tenths = distinct i16
 
 test "a total in the user's own narrow type isn't widened, so it can overflow" {
   sim.allow_panics(2)

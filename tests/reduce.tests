@@ -1,12 +1,13 @@
 import gapvec { GapVec, Reduced, Slot }
-import ./helpers { Cell, Column, Length, Usd, Why, cells, reasons_of, stretched, values_of }
+import ./helpers {
+  Cell, Column, Length, Usd, Why, cells, expect_listed, reasons_of, stretched, values_of,
+}
 
 fn expect_counts<Answer>(reduced: Reduced<Answer, Why>, slots: [Cell]) {
   reasons = reasons_of(slots)
   expect reduced.used == values_of(slots).size
   expect reduced.left_out_total() == reasons.size
-  expect reduced.left_out.keys() == Set.of(reasons).keys()
-  for reason, count in reduced.left_out { expect count == reasons.count(each => each == reason) }
+  expect_listed(reduced.left_out, reasons)
 }
 
 test "a reduction says what it left out, and why" {

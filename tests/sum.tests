@@ -1,7 +1,7 @@
 // How close `sum` comes to the true total.
 import big { Integer }
 import gapvec { Enough, GapVec }
-import ./helpers { Usd, Why, exact }
+import ./helpers { Run, Tenths, Usd, Why, exact }
 
 fn total_of<N: Addable>(take terms: List<N>) -> N {
   GapVec<N, Why>.of_values(terms).sum(term => term).answer
@@ -30,8 +30,6 @@ test "an infinity or a NaN settles the total" {
 
 test "money adds up exactly" { expect total_of<Usd>([0.10, 0.20, -0.30]) == 0.00 }
 
-type Tenths = distinct i16
-
 test "narrow readings of the user's own type can be added as Ints, as plain ones always are" {
   plain = GapVec<i16, Why>.of_values(List.filled(154, i16(213)))
   expect plain.sum(reading => reading).answer == 32_802
@@ -41,17 +39,13 @@ test "narrow readings of the user's own type can be added as Ints, as plain ones
   expect tenths.by_window(154).sum(Enough { too_few: :refused }, Int).answers.values == [32_802]
 }
 
-// Rounding piles up over many like terms, so a column is drawn as long runs of them.
-type Repeats = Int where 0 <= it <= 2000
-data Run<N> { term: N, repeats: Repeats }
-
 // The error is at most one part in `parts` of the total of the terms' absolute values.
 fn expect_true_total<N: Number>(runs: [Run<N>], parts: Int, largest: N) {
   var terms = List<N>(), total = Integer.from_int(0), magnitude = Integer.from_int(0)
   for run in runs {
-    terms.grow_by(run.repeats, run.term)
-    total = total.add(exact(F64(run.term)).mul_int(run.repeats))
-    magnitude = magnitude.add(exact(F64(run.term).abs()).mul_int(run.repeats))
+    terms.grow_by(run.repeats, run.value)
+    total = total.add(exact(F64(run.value)).mul_int(run.repeats))
+    magnitude = magnitude.add(exact(F64(run.value).abs()).mul_int(run.repeats))
   }
 
   whole = GapVec<N, Why>.of_values(terms).by_window(Int.max_value())
@@ -86,13 +80,13 @@ test "so is a total at either end of the floats' range, or in the user's own typ
   runs: List<Run<Int>>,
 ) {
   for power in [-1100, -63, 950] {
-    wide = runs.map(run => Run { term: (F64(run.term) / 3.0).ldexp(power), repeats: run.repeats })
+    wide = runs.map(run => Run { value: (F64(run.value) / 3.0).ldexp(power), repeats: run.repeats })
     expect_true_total(wide, 10.pow(14), F64.max_value())
   }
 
   for power in [-170, -63, 54] {
     narrow = runs.map(run => Run {
-      term: Degrees((F64(run.term) / 3.0).ldexp(power)),
+      value: Degrees((F64(run.value) / 3.0).ldexp(power)),
       repeats: run.repeats,
     })
 
@@ -103,9 +97,9 @@ test "so is a total at either end of the floats' range, or in the user's own typ
 test "so is a total that comes close to overflowing, whatever comes next" {
   (largest, sign) = (F64.max_value(), each(1.0, -1.0))
   step = largest - largest.nextafter(0.0)
-  small = Run { term: sign * step * each(0.25, -0.25, -1.5), repeats: each(1, 3) }
-  large = Run { term: sign * largest, repeats: 1 }
-  last = Run { term: each(0.0, largest, -largest, F64.infinity(), -F64.infinity()), repeats: 1 }
+  small = Run { value: sign * step * each(0.25, -0.25, -1.5), repeats: each(1, 3) }
+  large = Run { value: sign * largest, repeats: 1 }
+  last = Run { value: each(0.0, largest, -largest, F64.infinity(), -F64.infinity()), repeats: 1 }
   expect_true_total(each([small, large, last], [large, small, last]), 10.pow(14), largest)
 }
 

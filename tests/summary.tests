@@ -1,6 +1,6 @@
 // Summaries by group and by window, on worked examples.
 import gapvec { Enough, GapVec, PartCounts, SizeMismatch, Slot }
-import ./helpers { Usd }
+import ./helpers { Stopped, Usd }
 import ./written { Cause, floats, ints, needing, words }
 
 // Writes counts in their order, which a Map's `==` would ignore.
@@ -23,8 +23,6 @@ test "means by region, with counts that don't depend on what's enough" {
     == ["south: 2 of 2 ()", "north: 1 of 2 (refused 1)", "east: 0 of 1 (skipped 1)"]
   expect listed(means.unplaced) == "skipped 2, refused 1"
 }
-
-data Stopped {}
 
 // Appends each value to a list that starts as [0], and records each call of the step.
 fn collect(

@@ -1,6 +1,8 @@
 // Compares summaries with a slow model, which works on plain lists and searches once for each part.
 import gapvec { Enough, GapVec, Slot, Split, Summary }
-import ./helpers { Cell, Column, Length, Why, cells, reasons_of, stretched, strongest, values_of }
+import ./helpers {
+  Cell, Column, Length, Why, cells, expect_listed, reasons_of, stretched, strongest, values_of,
+}
 
 // These are small, so that drawn parts often land on either side of what's enough.
 type Region = Int where 0 <= it <= 3
@@ -44,11 +46,6 @@ fn model_windows(slots: [Cell], width: Int) -> Model {
 fn ModelPart.has_answer(self, enough: Enough<Why>) -> Bool {
   count = values_of(@slots).size
   count > 0 and count >= enough.least_count and count * 100 / @out_of >= enough.least_percent
-}
-
-fn expect_listed(counts: Map<Why, Int>, reasons: [Why]) {
-  expect counts.keys() == Set.of(reasons).keys()
-  for reason, count in counts { expect count == reasons.count(each => each == reason) }
 }
 
 fn expect_summary<Answer: Owned + Copy + Equal>(
