@@ -40,6 +40,17 @@ test "the user's function sees each present value once, in order" (
   }
 }
 
+test "zip_with sees only the pairs that are present" (a: List<Cell>, b: List<Cell>, size: Length) {
+  (left, right) = (cells(a, size), cells(b, size))
+  var seen = List<(u8, u8)>(), pairs = List<(u8, u8)>()
+  _ = Column.of(left).zip_with(Column.of(right), (x, y) => seen.push((x, y)))
+  for at in 0..size {
+    if left[at] is :present(x) and right[at] is :present(y) { pairs.push((x, y)) }
+  }
+
+  expect seen == pairs
+}
+
 test "the user's function isn't called again after it fails" {
   column = Column.of([:present(7), :absent(:broken), :present(8), :absent(:skipped), :present(9)])
   call = each(0..3)

@@ -1,5 +1,6 @@
+// What `map`, `and_then` and `zip_with` return. calls.tests has when they call the user's function.
 import gapvec { GapVec, SizeMismatch, Slot, surviving_reason }
-import ./helpers { Cell, Column, Length, Why, cells, strongest, values_of }
+import ./helpers { Cell, Column, Length, Why, cells, strongest }
 
 data Rejected { value: u8 }
 
@@ -12,15 +13,9 @@ test "the reason with the higher priority survives, and the first wins a tie" {
   expect surviving_reason(Why.error(4), Why.error(5)) == :error(4)
 }
 
-test "map sees each present value once, in order" (pattern: List<Cell>, size: Length) {
+test "map transforms each value, and keeps each absence" (pattern: List<Cell>, size: Length) {
   slots = cells(pattern, size)
-  var seen = List<u8>()
-  labels = Column.of(slots).map(value => {
-    seen.push(value)
-    "#{value}"
-  })
-
-  expect seen == values_of(slots)
+  labels = Column.of(slots).map(value => "#{value}")
   expect labels.size == size
   for at, slot in slots {
     match slot {
@@ -30,43 +25,31 @@ test "map sees each present value once, in order" (pattern: List<Cell>, size: Le
   }
 }
 
-test "and_then sees each present value once, and may reject it" (
-  pattern: List<Cell>,
-  size: Length,
-) {
+test "and_then may reject a value" (pattern: List<Cell>, size: Length) {
   slots = cells(pattern, size)
-  var seen = List<u8>()
   checked = Column.of(slots).and_then<u8>(value => {
-    seen.push(value)
     if value > 100 { :absent(:broken) } else { :present(value) }
   })
 
-  expect seen == values_of(slots)
   expect checked.slots() == slots.map(slot => {
     if slot is :present(101..=255) { Cell.absent(:broken) } else { slot }
   })
 }
 
-test "zip_with sees only the pairs that are present" (a: List<Cell>, b: List<Cell>, size: Length) {
+test "zip_with agrees with plain lists" (a: List<Cell>, b: List<Cell>, size: Length) {
   left = cells(a, size)
   right = cells(b, size)
-  var seen = List<(u8, u8)>()
-  zipped = Column.of(left).zip_with(Column.of(right), (x, y) => {
-    seen.push((x, y))
-    Int(x) - y
-  })
+  zipped = Column.of(left).zip_with(Column.of(right), (x, y) => Int(x) - y)
 
-  var pairs = List<(u8, u8)>(), expected = List<Slot<Int, Why>>()
+  var expected = List<Slot<Int, Why>>()
   for at in 0..size {
     if left[at] is :present(x) and right[at] is :present(y) {
-      pairs.push((x, y))
       expected.push(:present(Int(x) - y))
     } else {
       expected.push(:absent(strongest([left[at], right[at]])))
     }
   }
 
-  expect seen == pairs
   expect zipped.slots() == expected
 }
 

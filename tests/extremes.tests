@@ -1,4 +1,5 @@
-// `min` and `max` of values that hold a NaN, and so don't all compare.
+// What a NaN does to a reduction, and above all to `min` and `max`, since values that hold one
+// don't all compare.
 import gapvec { Enough, GapVec }
 import ./helpers { Why }
 
@@ -25,6 +26,17 @@ fn in_any_order<T: Copy>(a: T, b: T, c: T) -> List<T> {
   values.insert(each(0..=1), b)
   values.insert(each(0..=2), c)
   values
+}
+
+test "a NaN is a value, and is never left out" {
+  var values: List<F64> = [1.0, 2.0]
+  values.insert(each(0..=2), nan)
+  column = GapVec<F64, Why>.of_values(values)
+  expect column.mean().used == 3
+  expect column.sum(value => value).answer.is_nan()
+  for answer in [column.mean().answer, column.min().answer, column.max().answer] {
+    expect answer is some(number) and number.is_nan()
+  }
 }
 
 test "a NaN in a later field doesn't win if an earlier field decides" {

@@ -23,6 +23,23 @@ test "large values that cancel don't wipe out a small one" {
     == F64.smallest_normal()
 }
 
+test "the mean of huge numbers doesn't overflow" {
+  expect mean_of<F64>([F64.max_value(), F64.max_value()]) == F64.max_value()
+  expect mean_of<F64>([1.0e308, 1.0e308, -1.0e308, -1.0e308]) == 0.0
+  expect mean_of<Int>([1 << 62, 1 << 62]) == F64(1 << 62)
+}
+
+test "the mean of huge floats keeps its sign and its size" {
+  huge = each(1.0, -1.0) * F64(2).powi(1023)
+  column = GapVec<F64, Why>.of_optionals([huge, huge, none, huge, -huge], :dropped)
+  expect column.mean().answer == huge / 2.0
+}
+
+test "an infinity isn't scaled away" {
+  infinity = each(1.0, -1.0) * F64.infinity()
+  expect mean_of<F64>([1.0e308, 1.0e308, infinity]) == infinity
+}
+
 // The true mean is strictly between the answer's two neighbors. So the answer is exact if an F64
 // can be, and is never outside the range of the values.
 fn expect_true_mean<T: Number>(runs: [Run<T>]) {

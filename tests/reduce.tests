@@ -108,35 +108,6 @@ test "with no values there's no least, greatest or mean" {
   expect column.sum(Int).answer == 0 and column.sum(Int).used == 0
 }
 
-test "the mean of huge numbers doesn't overflow" {
-  expect GapVec<F64, Why>.of_values([F64.max_value(), F64.max_value()]).mean().answer
-    == F64.max_value()
-  expect GapVec<F64, Why>.of_values([1.0e308, 1.0e308, -1.0e308, -1.0e308]).mean().answer == 0.0
-  expect GapVec<Int, Why>.of_values([1 << 62, 1 << 62]).mean().answer == F64(1 << 62)
-}
-
-test "the mean of huge floats keeps its sign and its size" {
-  huge = each(1.0, -1.0) * F64(2).powi(1023)
-  column = GapVec<F64, Why>.of_optionals([huge, huge, none, huge, -huge], :dropped)
-  expect column.mean().answer == huge / 2.0
-}
-
-test "an infinity isn't scaled away" {
-  infinity = each(1.0, -1.0) * F64.infinity()
-  expect GapVec<F64, Why>.of_values([1.0e308, 1.0e308, infinity]).mean().answer == infinity
-}
-
-test "a NaN is a value, and is never left out" {
-  var values: List<F64> = [1.0, 2.0]
-  values.insert(each(0..=2), 0.0 / 0.0)
-  column = GapVec<F64, Why>.of_values(values)
-  expect column.mean().used == 3
-  expect column.sum(value => value).answer.is_nan()
-  for answer in [column.mean().answer, column.min().answer, column.max().answer] {
-    expect answer is some(number) and number.is_nan()
-  }
-}
-
 data TooLarge {}
 
 test "a failure of the user's function ends the reduction" {
