@@ -1,11 +1,11 @@
 // Adds up millions of floats, where rounding at each step would put the total far out.
 part of long_columns
 
-fn steady<N: Addable>(count: Size, reading: N) -> GapVec<N, Cause> {
+fn steady<N: Addable>(count: Size, reading: N) -> GapVec<N, Fault> {
   GapVec.of_values(List.filled(count, reading))
 }
 
-fn check_total<N: Number>(name: Str, column: GapVec<N, Cause>, expected: F64, tolerance: F64) {
+fn check_total<N: Number>(name: Str, column: GapVec<N, Fault>, expected: F64, tolerance: F64) {
   total: N = timed(name, () => column.sum(reading => reading)).answer
   check(name, (F64(total) - expected).abs() <= tolerance)
 }
@@ -15,7 +15,7 @@ const most_terms = 100_000_000
 
 // The total is `first` and then `rest` over and over. The column only marks which is which, to save
 // memory.
-fn check_longest_total<N: Number>(is_first: GapVec<Bool, Cause>, first: N, rest: N, error: F64) {
+fn check_longest_total<N: Number>(is_first: GapVec<Bool, Fault>, first: N, rest: N, error: F64) {
   name = "sum of 100 million"
   total = timed(name, () => is_first.sum(marked => if marked { first } else { rest })).answer
   expected = F64(first) + F64(most_terms - 1) * F64(rest)
@@ -23,7 +23,7 @@ fn check_longest_total<N: Number>(is_first: GapVec<Bool, Cause>, first: N, rest:
 }
 
 fn check_longest_totals() {
-  var is_first = GapVec<Bool, Cause>.new()
+  var is_first = GapVec<Bool, Fault>.new()
   for position in 0..most_terms { is_first.push(:present(position == 0)) }
   check_longest_total(is_first, F32(21.3), F32(21.3), 1.0e-6)
   check_longest_total(is_first, 21.3, 21.3, 1.0e-14)

@@ -2,35 +2,23 @@
 // size times the number of parts wouldn't finish.
 part of long_columns
 
-const size = 5_000_000
 const group_count = 1_000_000
 
-type Cause = thin | error(Int)
-
-Cause is Reason {
-  fn priority(self) -> Int { Int(self != :thin) }
-  fn is_fillable(self) -> Bool { false }
-}
-
-type Numbers = GapVec<Int, Cause>
-
-fn needing(least_percent: Int) -> Enough<Cause> { Enough { least_percent, too_few: :thin } }
-
-fn check_groups(numbers: Numbers) {
+fn check_groups(numbers: Column) {
   keys = numbers.map(number => number % group_count)
   sums = timed("a million groups", () => numbers.by_group(keys).sum(needing(0), Int))
   check("the labels", sums.parts.map(part => part.label) == List.filled_by(group_count, key => key))
   check("the sums", sums.answers.values == List.filled_by(group_count, key => 5 * key + 10_000_000))
 }
 
-fn check_windows(numbers: Numbers) {
+fn check_windows(numbers: Column) {
   means = timed("windows of 60", () => numbers.by_window(60).mean(needing(75)))
   check("the number of windows", means.answers.size == 83_334)
   check("the means", means.answers.values == List.filled_by(83_333, at => F64(60 * at) + 29.5))
   check("the short window", means.answers.at(83_333) is :absent(:thin))
 }
 
-fn check_single_positions(numbers: Numbers) {
+fn check_single_positions(numbers: Column) {
   least = timed("windows of 1", () => numbers.by_window(1).min(needing(100)).answers)
   check("windows of 1", least == numbers)
 
@@ -38,7 +26,7 @@ fn check_single_positions(numbers: Numbers) {
   check("groups of 1", greatest == numbers)
 }
 
-fn check_distinct_reasons(numbers: Numbers) {
+fn check_distinct_reasons(numbers: Column) {
   errors = numbers.and_then<Int>(number => :absent(:error(number)))
   whole = timed("all reasons differ", () => errors.by_window(size).max(needing(0)))
   check(
@@ -51,7 +39,7 @@ fn check_distinct_reasons(numbers: Numbers) {
 }
 
 fn check_many_parts() {
-  numbers = Numbers.of_values(List.filled_by(size, position => position))
+  numbers = Column.of_values(List.filled_by(size, position => position))
   check_groups(numbers)
   check_windows(numbers)
   check_single_positions(numbers)
