@@ -1,7 +1,8 @@
 # gapvec
-A vector with holes, for survey answers and sensor columns. It keeps a presence bitmap, the packed values, and your own reason for each absence, so a skipped question stays different from a broken probe.
+gapvec is a Stet package for data with holes in it, such as survey answers and sensor columns. Its vector holds either a value at each position or your own reason why there isn't one, so a skipped question stays different from a broken probe. You can merge vectors, fill short gaps, filter them and add them up, and each answer tells you what it left out.
 
-Add it to a Stet program with `stet add DIR lab/gapvec`, where DIR is this folder. Then declare your reasons, and go:
+## Getting started
+In your program's folder, run `stet add DIR lab/gapvec`, where DIR is this folder. Then put this in src/main.stet, and run `stet run`:
 
 ```stet
 import lab/gapvec { GapVec, Reason }
@@ -29,53 +30,44 @@ fn main() {
 }
 ```
 
-examples/greenhouse.stet is a longer demo, which merges two probes and summarizes them. Run it with `stet run examples/greenhouse.stet`.
+Each of your reasons has a priority, and says whether it may be filled. When two absences meet, the higher priority survives, and the earlier one wins a tie. A reason can be of any type that could be a Map's key, such as `broken(code)`.
+
+For a longer demo, which merges two probes, run `stet run examples/greenhouse.stet` in this folder.
 
 ## Calls
-A `Slot` is what one position holds: `:present(value)` or `:absent(reason)`. A reason can be any type that could be a Map's key, such as `broken(code)`.
+A `Slot` is what one position holds: `:present(value)` or `:absent(reason)`. A `Mask` is a vector of Bools whose absences are its unknowns, so `map` and `zip_with` can make one.
 
 | Call | What it does |
 |-|-|
 | `new()`, `of(slots)`, `of_values(values)`, `of_optionals(values, reason)` | Make a vector. |
 | `push(slot)`, `set(position, slot)` | Add a position, or replace one. |
-| `at(position)`, `get(position)`, `slots()` | Read a position, or all of them. Out of range, `get` returns none, while `at` and `set` panic. |
-| `size`, `values`, `reasons` | The number of positions, and the two packed lists. |
+| `at(position)`, `get(position)`, `slots()` | Read a position, or all of them. Out of range, `get` returns none. |
+| `size`, `values`, `reasons` | Give the number of positions, and the values or the reasons in order. |
 | `map(f)`, `and_then(f)` | Transform the present values. For `and_then`, `f` returns a Slot, so it can reject one. |
-| `zip_with(other, f)` | Combines two vectors where both are present. Where both are absent, the higher priority survives, and the receiver wins a tie. |
-| `gapvec.first_present(vectors)` | Takes each value from the first vector that has one, or else the reason with the highest priority. |
-| `fill_forward(max_gap)` | Carries a value across the gap after it, if the whole gap fits and every reason in it is fillable. For no limit, pass `Int.max_value()`. |
-| `fill_forward(max_gap, width)` | Does the same window by window, so no value is carried into another window. See below. |
-| `filter(mask, unknown)` | Keeps the positions where the mask is true. Where it's unknown, you choose `:drop`, `:keep` or `:mark_absent`. |
+| `zip_with(other, f)` | Combines two vectors where both are present. |
+| `gapvec.first_present(vectors)` | Takes each value from the first vector that has one. |
+| `fill_forward(max_gap)`, `fill_forward(max_gap, width)` | Carry values across short gaps. |
+| `filter(mask, unknown)` | Keeps the positions where the mask is true. Where it's unknown, you choose `:drop`, `:keep`, or `:mark_absent`, which leaves a hole. |
 | `presence_mask()`, `reason_mask(reason)` | Make a mask of what's present, or of what's absent for one reason. |
-| `gapvec.both(a, b)`, `gapvec.either(a, b)`, `gapvec.negated(a)` | Three-valued and, or and not. False and unknown is false, and true or unknown is true. |
-| `fold(initial, step)`, `sum(term)`, `min()`, `max()`, `mean()` | Return the `answer`, how many values were `used`, and how many were `left_out` for each reason. |
-| `by_group(keys)`, `by_window(width)` | Split the vector into parts, to get any of those five for every part at once. See below. |
+| `gapvec.both(a, b)`, `gapvec.either(a, b)`, `gapvec.negated(a)` | Combine masks. False and unknown is false, and true or unknown is true. |
+| `fold(initial, step)`, `sum(term)`, `min()`, `max()`, `mean()` | Return the `answer`, how many values were `used`, and how many were `left_out` for each reason. With no values, the sum is 0 and the last three are none. |
+| `by_group(keys)`, `by_window(width)` | Split the vector into parts, for a summary. |
 
-A `Mask` is a vector of Bools whose absences are its unknowns, so `map` and `zip_with` make one. Calls that take several vectors fail with `SizeMismatch` if their sizes differ. A failure of your own function passes through to you. `mean` doesn't take a type that has a `where`, such as a rating from 1 to 5, so write `map(Int).mean()`.
+Your function is called once for each value, in order. If it fails, it isn't called again, and its failure reaches you. Calls that take several vectors fail with `SizeMismatch` if their sizes differ.
 
-The max is a present value that no other is greater than, and it holds a NaN if any such value does. The min mirrors that. So a plain NaN, which compares with nothing, makes both NaN. But tuples and records compare field by field, so [(1, 2), (5, NaN), (9, 1)] has the min (1, 2) and the max (9, 1).
+## Filling gaps
+A gap is a whole run of absences. `fill_forward` fills it with the value before it, if all of it fits `max_gap` and every reason in it is fillable. A gap at the end can be filled, but one at the start can't. For no limit, pass `Int.max_value()`.
 
-A total of floats has the term's type, and doesn't drift. On up to 100 million finite terms, barring overflow, its error is at most a millionth of the total of their absolute values for F32s, and 10^-14 of it for F64s.
-
-A total of integers panics if it overflows, so for huge ones write `sum(i128)`. Plain integers that are narrower than Int are added as Ints, but **a total in a type of your own keeps that type and its range.** With `type Tenths = distinct i16`, `sum(reading => reading)` panics once the running total passes 32,767, as it does for 154 readings of 213. Write `sum(Int)` to get 32,802.
-
-**Fill a growing column afresh from its raw readings each time.** A gap at the end is filled, and a filled position is an ordinary value from then on. So if you push onto a filled vector and fill it again, the limit starts over, and a dead probe's last value can be carried forever.
-
-`at`, `get` and `push` take constant time (amortized for `push`). The rest take at most linear time, about 1 to 15 ns a position for Ints, or more for summaries. That includes a `set` that changes a position between present and absent, so to change many positions, build a new vector with `push`.
-
-## Filling window by window
-If a column holds one day after another, give `fill_forward` the `width` that you give `by_window`. Each window is then filled from its own values alone, and absences at its start keep their reasons. With a limit of 1:
+If a column holds one day after another, give `fill_forward` the `width` that you give `by_window`. A gap is then filled only if all of it is in the same window as the value before it. With a limit of 1:
 
 | Column | Width | Result |
 |-|-|-|
-| [18, 20, 31, missed, 12, 13] | 3 | Unchanged, since 31 was read the day before. |
-| [18, 20, 31, missed, 12, 13] | 2 | [18, 20, 31, 31, 12, 13] |
-| [18, 20, 31, missed, missed, 13] | 2 | Unchanged, at any limit. |
-
-**A gap that runs on into the next window isn't filled at all,** as in the last row, because a gap is never filled in part. One that ends on its window's last position is filled as usual.
+| [18, 20, 31, missed, 12, 13] | 2 | It becomes [18, 20, 31, 31, 12, 13]. |
+| [18, 20, 31, missed, 12, 13] | 3 | It's unchanged, since 31 was read the day before. |
+| [18, 20, 31, missed, missed, 13] | 2 | It's unchanged at any limit, since a gap is never filled in part. |
 
 ## Summaries by group and by window
-Split a column, and then reduce the split, saying how many values are enough:
+Split a column, and then call `fold`, `sum`, `min`, `max` or `mean` on the split. The first argument says how many values are enough, and the others are as for a vector.
 
 ```stet
 import lab/gapvec { Enough, GapVec, Reason }
@@ -103,64 +95,61 @@ fn main() {
 }
 ```
 
-**Rank `too_few` above your fillable reasons, and don't make it fillable.** If missed outranked thin here, the window that read 40 would show missed, and filling the answers could put an earlier window's answer over its reading. A window in which everything was missed still shows missed and can be filled, since `too_few` only competes in a part that has a value.
+`by_window` makes consecutive parts, each labeled by its first position, and the last may be shorter. `by_group` makes a part for each distinct present key, in order of first occurrence, and labels it with that key. A key can be of any type that could be a Map's key, so round floats with `map` first.
 
-| Call | What it does |
-|-|-|
-| `by_group(keys)` | Makes a part for each distinct present key, in order of first occurrence, labeled by that key. A position whose key is absent is unplaced, under the key's reason, or its own if it's absent for one that's at least as strong. |
-| `by_window(width)` | Makes consecutive parts of that width, each labeled by its first position. The last may be shorter. |
-| `fold(enough, initial, step)`, `sum(enough, term)`, `min(enough)`, `max(enough)`, `mean(enough)` | Reduce each part of a split that has enough values, and return a `Summary`. Your function is called for those parts' values alone, part after part. |
+A part has an answer if it has at least one value, and reaches both `least_count` and `least_percent`, which are 0 unless you give them. The percent is of a group's positions, or of a window's full width even if it's short. The `Summary` that you get has three fields:
+- `answers` is an ordinary vector, with a position for each part. A part without an answer shows the strongest of its own reasons and, if it has a value, `too_few`, which loses a tie.
+- `parts` has each part's `label` and `size`, how many of its positions are `present`, and how many were `left_out` for each reason.
+- `unplaced` counts the positions whose key is absent, under the key's reason, or their own if that's at least as strong.
 
-A part has enough values if it has at least one, and reaches both `least_count` and `least_percent`, which are 0 unless you give them. The percent is of a group's positions, or of a window's full width even if it's the short last one. Nothing is rounded, and a filled position counts as a value.
+## Pitfalls
+- **Rank unfillable reasons above fillable ones,** since a tie can hide one and let its hole be filled.
+- **Rank `too_few` above your fillable reasons too, and don't make it fillable.** Otherwise, filling a summary's answers can put an earlier window's answer over a window that had a reading.
+- **Fill before filtering,** or a value can cross a broken probe. With the broken position filtered out first, [1, broken, missed] fills to [1, 1].
+- **Fill a growing column afresh from its raw readings.** A filled position counts as an ordinary value, so filling again starts the limit over, and can carry a dead probe's last value forever. To tell which were filled, keep the original's `presence_mask`.
+- **Turn NaNs into absences first,** with `and_then`. A NaN is taken ahead of a backup's reading, and comparing it with a limit gives false, not unknown. It also makes `sum`, `min`, `max` and `mean` NaN.
+- **The mean of money is a float, and can be slightly off, even in sign.** That of $0.30, -$0.10 and -$0.20 is just below 0. Use `sum` for an exact figure.
+- **A total of integers panics if it overflows,** so write `sum(i128)` for huge ones. Plain narrow integers are added as Ints, but a type of your own, such as a `distinct i16`, keeps its range, so write `sum(Int)` for that.
+- **`mean` doesn't take a type that has a `where`,** such as a rating from 1 to 5. Write `map(Int).mean()`.
+- **A mean of means weighs each part the same,** however many readings it had.
+- **A split holds a copy of the column.** Its values have to be `Copy`, and it doesn't see later changes.
+- **Changing many positions with `set` can take quadratic time.** Each change between present and absent shifts the positions after it, so build a new vector with `push`.
 
-A `Summary` has:
-- `answers`, an ordinary vector with one position for each part, which you can fill, mask and split again. A part without an answer is absent for the strongest of its own reasons and, if it has a value, `too_few`. The earliest wins a tie, and `too_few` comes last.
-- `parts`, with each part's `label`, its `size`, how many of its positions are `present`, and how many were `left_out` for each reason.
-- `unplaced`, which counts by reason the positions that joined no part.
-
-A key can be any type that could be a Map's key, so round floats with `map` first. A summary of answers counts those answers and not the readings behind them, so in a mean of hourly means each hour weighs the same.
-
-A split holds a copy of the column, so its values have to be `Copy`, and you can make several summaries from one. Time and memory are linear. Five million Ints take about 0.1 s in windows of 60, and under 1 s in a million groups. With a part for every position they take 1 to 3 s, and about 300 bytes a part.
+## Speed
+`at`, `get` and `push` take constant time, amortized for `push`. The other calls take at most linear time and memory. For five million Ints, most take 0.1 s or less, and a summary of a million groups takes under 1 s. With a part for every position, a summary takes 1 to 3 s and about 300 bytes a part.
 
 ## What's proved
-- After `of`, `of_values`, `of_optionals`, `push` and `set`, each position holds the value or the reason that was put there, and the others are unchanged. `at`, `get` and `slots` give it back, and `get` is none only out of range. `values` lists the present values and `reasons` the absences' reasons, in order of position.
-- `map` and `zip_with` give a value exactly where their inputs have values, and it's your function's result for those. `and_then` gives your function's Slot where there was a value. An absence keeps its reason.
-- `map`, `and_then`, `zip_with`, `fold` and `sum` call your function once for each present value (for `zip_with`, each pair), in order, and never for an absent position. After it fails it isn't called again, and the call fails too.
-- When two absences meet, in `zip_with`, `first_present`, `filter` or an unknown result of `both` or `either`, the reason with the higher priority survives, and the earlier wins a tie.
-- `fill_forward` fills a whole gap with the value before it, if the gap fits the limit and has only fillable reasons. It changes nothing else, so no gap is filled in part, and one call never carries a value further than the limit.
-- With a width, there's one more condition: the whole gap and the value before it have to be in the same one of `by_window`'s windows. So a filled position holds a value from its own window. When one window covers the column, the result is the same as without a width.
-- `presence_mask` is true just where there's a value, and `reason_mask` just where the reason equals yours, payload and all. Neither has unknowns.
-- `both`, `either` and `negated` follow three-valued logic, and `filter` keeps just what the mask and your choice for unknowns say, in order.
-- `first_present` takes the earliest value, and leaves a hole only where every vector has one.
-- A reduction counts each position once: as used if it's present, and otherwise under its own reason. `left_out` lists just the reasons that occur, in order of first occurrence, and `used` plus `left_out_total()` is the size.
-- For integers, money and durations, `sum` gives what a List's `sum` gives for the terms of the present values. A total of floats is only tested. `fold` hands each step's answer to the next.
-- `min` and `max` are present values. No present value is less than the min or greater than the max. A max without a NaN is greater than every value that holds one, and the min mirrors that. `mean` depends on the present values alone, though its arithmetic is only tested. All three are none just when no value is present.
-- `by_window` and `by_group` make just the parts described above, each with its own positions in order, and `by_group` fails just when the sizes differ. A summary counts every position once: as a value of its part, under its own reason in its part, or as unplaced under the reason that survives.
-- A part has an answer just when it has enough values, and it's the answer that the same reduction gives on that part alone. A part without one shows the strongest of its own reasons and, if it has a value, `too_few`, the earliest in a tie. So no part shows a weaker reason than one of its own, and a part with no values shows one of its own.
-- If `too_few` isn't fillable and outranks your fillable reasons, filling a summary's answers never changes the answer or the hole of a part that has a value.
-- A split's `fold` and `sum` call your function once for each value of each part that has an answer, part after part, and for nothing else. After it fails it isn't called again, and the call fails too.
-- These calls end, and don't panic, apart from the checks at run time below and your own function's panics.
+`stet prove` proves these for any values and reasons, within the limits that follow.
+- **Storing.** Each position gives back the value or the reason that you put there.
+- **Your functions.** They're called once for each present value, in order, never for an absence, and not again after one fails. A summary calls them only for the parts that have an answer. `map`, `and_then` and `zip_with` put each result at its value's position.
+- **Reasons.** Wherever absences meet, the highest priority survives, and the earliest wins a tie.
+- **Merging.** `first_present` takes the earliest value, and leaves a hole only where every vector has one.
+- **Filling.** Just the gaps described above are filled, each of them whole, and nothing else changes.
+- **Masks.** They follow three-valued logic, and `filter` keeps just what the mask and your choice for unknowns say.
+- **Counts.** A reduction or a summary counts every position once, as a value or under its reason.
+- **Answers.** A total of integers, money or durations is what a List's `sum` gives. The min and the max are present values, and no value is less than the min or greater than the max. Those two and the mean are none just when there's no value.
+- **Summaries.** The parts are the ones described above. Each has an answer just when it has enough values, and it's the answer for that part alone.
 
-### Where the proofs stop
-The rules hold for any type of value and any reasons, including those that tie, except as follows:
-- What a NaN does to `min` and `max` is proved only for a whole vector of F64s, or of pairs of an F64 and an F32. The general proofs assume that there's no NaN, so they don't cover one in a summary or in any other type.
-- When your function is called, and with what, is proved on vectors of Ints, for a function that records its calls and may fail on any one. `fold`'s answer is proved only for a step that collects the values in a list. See proofs/calls.stet.
-- The results of `map`, `and_then`, `zip_with` and `sum`, and of a split's `fold` and `sum`, are proved only if your function changes nothing and uses no ports. That `sum` gives the total of its terms also needs a function that can't fail.
-- Your own claims about a total of integers, money or durations can rely on its being a List's `sum`. For a summary's totals in money or in an integer type of your own, that takes a short lemma, as `totals_in_tenths` in proofs/user_claims.stet shows.
-- Two rules about filling are proved on vectors of Ints: that its windows are `by_window`'s, and that one window is the same as no width. See proofs/filling.stet.
-- The rule about filling a summary's answers is proved for the `max` of Ints, filled without a width. See proofs/summaries.stet.
-- Ending without a panic is proved on vectors of Ints, with one sample function for each call and an i128 total for `sum`. It leaves out `left_out_total`, `==` and printing, and running out of memory. See proofs/no_panics.stet.
+Some proofs cover less than every case:
 
-`stet prove --list-claims` mostly names the types of the demo, which is proved first. `stet prove gapvec.stet --list-claims` shows the general proofs, as "at a sample type". The demo doesn't call `sum`, so its run lists the invariants in parts/total.stet as not proved, though proved.stet covers them.
+| This | Is proved only |
+|-|-|
+| When your function is called | For vectors of Ints, and a function that records its calls and may fail on any one |
+| The results that come from your function | If it changes nothing and uses no ports. For `sum` it also mustn't fail, and a vector's `fold` is proved only for a step that collects the values in a list |
+| `min` and `max` where there's a NaN | For a whole vector of F64s, or of pairs of an F64 and an F32. The general proofs assume that there's no NaN |
+| That filling's windows are `by_window`'s, and that one window is the same as no width | For vectors of Ints |
+| That ranking `too_few` as advised keeps filling from covering a reading | For the `max` of Ints, filled without a width |
+| That calls end, with no panics but those below | For vectors of Ints, with one sample function for each call and an i128 total for `sum`. It leaves out `left_out_total`, `==`, printing and running out of memory |
+
+Your own claims can build on these. One that says what a summary's totals are, in money or in an integer type of your own, takes a short lemma, as `totals_in_tenths` in [proofs/user_claims.stet](proofs/user_claims.stet) shows.
 
 ## What's checked at run time
-`at` and `set` panic on a position that's out of range, `fill_forward` panics on a negative limit, and `sum` panics if its running total overflows. So do a width below 1, in `fill_forward` or `by_window`, a negative `least_count` and a `least_percent` outside 0 to 100. Tests check that they do.
+A call panics on a position that's out of range in `at` or `set`, a negative `max_gap` or `least_count`, a width below 1, a `least_percent` outside 0 to 100, or a running total of integers or money that overflows.
 
 ## What's only tested
-- That `mean` is right to an F64's last place, once each value is converted to an F64. It's compared with exact arithmetic, for Ints, floats of every size and money.
-- That a total of floats stays within its error, and that a NaN or an infinity gives what it does in a List's `sum`. It's compared with exact arithmetic, for floats of every size, and tried on 100 million terms.
-- That a NaN makes `mean` NaN, and that in a summary's `min`, `max` and `mean` it makes just its own part's answer NaN.
-- What a NaN does to `min` and `max` in a summary, and in records, lists and other tuples.
-- `==`, printing, the sizes in a `SizeMismatch`, which of its two failures `first_present` gives, and the words of each failure.
-- That your function's failure reaches you unchanged.
-- Speed. test/long_columns.stet runs the main operations on five million positions, in up to as many parts. Memory was measured by hand.
+`stet test --scripts` runs the tests, which are the only check of these:
+- A total of floats doesn't drift. On up to 100 million finite terms, barring overflow, its error is at most a millionth of the total of their absolute values for F32s, and 10^-14 of it for F64s.
+- `mean` is right to an F64's last place, once each value is converted to an F64.
+- NaNs and infinities give the right `sum` and `mean`, and NaNs give the right `min` and `max` in summaries, records, lists and other tuples.
+- `==` and printing work, each failure has the right kind, sizes and words, and your function's failure reaches you unchanged.
+- The main calls finish on five million positions. Their times and memory above were measured by hand.
