@@ -72,6 +72,8 @@ pub fn Bitmap.flip(edit self, at: Int) {
     rank_grows(self, 0, at)
     rank_grows(self, at + 1, later * 64)
     count_steps(@blocks[later].bits, 0)
+
+    // A block's running count is the rank of its first position.
     prove @rank(later * 64) == @blocks[later].set_before
   }
 
@@ -79,6 +81,7 @@ pub fn Bitmap.flip(edit self, at: Int) {
   @blocks[at / 64].bits = with_flipped_bit(@blocks[at / 64].bits, at % 64)
   spec flipped = @blocks
   for later in at / 64 + 1..@blocks.size {
+    // This is why the next invariant can index `flipped`.
     invariant @blocks.size == flipped.size
 
     // Only the running counts change, and only in the blocks that this loop has passed.
