@@ -214,15 +214,7 @@ spec fn GapVec.unpacked(self, position: Int) -> Slot<T, R> {
 pub spec fn GapVec.present_values(self) -> [T] { values_in(@contents()) }
 
 // The reasons of the absent positions, in order.
-pub spec fn GapVec.absent_reasons(self) -> [R] {
-  claim every reason: R {
-    result.count(each => each == reason)
-      == @contents().count(slot => slot is :absent(found) and found == reason)
-  }
-
-  counts_are_of_slots(@contents())
-  reasons_in(@contents())
-}
+pub spec fn GapVec.absent_reasons(self) -> [R] { reasons_in(@contents()) }
 
 pub spec fn values_in<T: Owned, R: Reason>(slots: [Slot<T, R>]) -> [T] {
   slots.filter_map(slot => if slot is :present(value) { some(value) } else { none })

@@ -42,6 +42,14 @@ pub spec fn accounts_for<Answer, T: Owned, R: Reason>(
   reduced: Reduced<Answer, R>,
   vector: GapVec<T, R>,
 ) -> Bool {
+  // A user's proof that counts positions needs this link. It's here and not on `absent_reasons`,
+  // where it would get in the way of their proofs about a summary's answers.
+  claim every reason: R {
+    vector.absent_reasons().count(each => each == reason)
+      == vector.contents().count(slot => slot is :absent(found) and found == reason)
+  }
+
+  counts_are_of_slots(vector.contents())
   reduced.used == vector.contents().count(slot => slot is :present(_))
     and reduced.used + vector.absent_reasons().size == vector.size
     and lists_counts(reduced.left_out, vector.absent_reasons())
